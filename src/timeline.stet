@@ -1,0 +1,143 @@
+// Decides what each frame of the clip is for. It knows nothing of smoke: it's only told how well
+// each finished frame matched its shape.
+
+pub type Percent = Int where 0 <= it <= 100
+pub type FrameCount = Int where it >= 1
+
+// What the animator asked of one shape. Its times are in frames.
+pub data Cue {
+  name: Text,
+  threshold: Percent,
+  allowance: FrameCount,
+  hold: FrameCount,
+  release: Size,
+}
+
+pub type Phase = forming | holding | releasing
+pub type Outcome = formed | formed_late | never_formed
+
+// One shape's part of the clip so far, as the likeness of each frame in each phase.
+pub type Take {
+  pub readonly cue: Cue,
+  pub readonly forming: List<Percent> = [],
+  pub readonly holding: List<Percent> = [],
+  pub readonly releasing: List<Percent> = [],
+}
+  // A hold begins only after a frame that passed, or when the allowance has run out.
+  claim if @holding.size > 0 {
+    @forming.size == @cue.allowance or any likeness in @forming { likeness >= @cue.threshold }
+  }
+  // Nobody is kept waiting, either past the allowance or after a frame that passed.
+  claim @forming.size <= @cue.allowance
+  claim every i in 0..@forming.size - 1 { @forming[i] < @cue.threshold }
+  // A shape isn't let go until it has had its whole hold.
+  claim if @releasing.size > 0 { @holding.size == @cue.hold }
+  claim @holding.size <= @cue.hold and @releasing.size <= @cue.release
+
+pub fn Take.frame_count(self) -> Int { @forming.size + @holding.size + @releasing.size }
+
+pub spec fn Take.likenesses(self) -> [Percent] { @forming + @holding + @releasing }
+
+// Returns the phase of the shape's next frame, or none if it has had them all.
+pub fn Take.next_phase(self) -> Phase? {
+  claim (result is none) == (@holding.size == @cue.hold and @releasing.size == @cue.release)
+
+  has_passed = @forming.last() is some(likeness) and likeness >= @cue.threshold
+  if not has_passed and @forming.size < @cue.allowance { return :forming }
+  if @holding.size < @cue.hold { return :holding }
+  if @releasing.size < @cue.release { return :releasing }
+  none
+}
+
+fn Take.record(edit self, likeness: Percent) {
+  require @next_phase() is not none
+  claim @cue == old @cue and @frame_count() == (old self).frame_count() + 1
+  claim @likenesses() == (old self).likenesses() + [likeness]
+
+  match @next_phase() else panic("the shape has had all its frames") {
+    :forming => @forming.push(likeness)
+    :holding => @holding.push(likeness)
+    :releasing => @releasing.push(likeness)
+  }
+}
+
+// The best likeness that the smoke reached before it was let go.
+pub fn Take.best(self) -> Percent { max(@forming.max() else 0, @holding.max() else 0) }
+
+pub fn Take.outcome(self) -> Outcome {
+  claim (result == :formed) == any likeness in @forming { likeness >= @cue.threshold }
+  claim (result == :never_formed)
+    == every likeness in @forming + @holding { likeness < @cue.threshold }
+
+  if @forming.any(likeness => likeness >= @cue.threshold) { return :formed }
+  if @holding.any(likeness => likeness >= @cue.threshold) { return :formed_late }
+  :never_formed
+}
+
+// A frame that's to be made. `number` is its place in the clip, `shape` is the place of its cue,
+// and `frames_in` is its place in its phase. All count from 0.
+pub data Shot { number: Size, shape: Size, phase: Phase, frames_in: Size }
+
+pub type Timeline {
+  pub readonly takes: List<Take>,
+  pub readonly length: Size = 0,
+  current: Size = 0,
+}
+  // The shapes' frame counts add up to the clip's length.
+  claim @length == @takes.sum(each => each.frame_count())
+  // The shapes before the current one are over, and those after it haven't had a frame.
+  claim @current <= @takes.size
+  claim every i, each in @takes { (each.next_phase() is none) == (i < @current) }
+  claim every i, each in @takes {
+    if i > @current { each.frame_count() == 0 }
+  }
+
+pub fn Timeline.new(cues: [Cue]) -> Timeline {
+  claim result.length == 0 and result.takes.size == cues.size
+  claim every i, cue in cues { result.takes[i].cue == cue }
+
+  Timeline { takes: cues.map(cue => Take { cue }) }
+}
+
+// Returns the next frame to make, or none if the clip is over.
+pub fn Timeline.next_shot(self) -> Shot? {
+  // The clip doesn't end until every shape has had its whole hold and release.
+  claim (result is none) == every each in @takes {
+    each.holding.size == each.cue.hold and each.releasing.size == each.cue.release
+  }
+
+  // A frame goes to the first shape that isn't over.
+  claim if result is some(shot) {
+    shot.number == @length
+      and shot.shape < @takes.size
+      and @takes[shot.shape].next_phase() == shot.phase
+      and every i in 0..shot.shape { @takes[i].next_phase() is none }
+  }
+
+  current = try @takes.get(@current)
+  phase = current.next_phase() else panic("the current shape isn't over")
+  frames_in = match phase {
+    :forming => current.forming.size
+    :holding => current.holding.size
+    :releasing => current.releasing.size
+  }
+
+  Shot { number: @length, shape: @current, phase, frames_in }
+}
+
+// Records that the next shot has been made, and how well it matched its shape.
+pub fn Timeline.record(edit self, likeness: Percent) {
+  require @next_shot() is not none
+  claim @length == old @length + 1 and @takes.size == (old @takes).size
+  claim every i, each in @takes { each.cue == (old @takes)[i].cue }
+
+  // The likeness goes to that shot's shape, and to no other.
+  claim if (old self).next_shot() is some(shot) {
+    @takes[shot.shape].likenesses() == (old @takes)[shot.shape].likenesses() + [likeness]
+      and every i, each in @takes { i == shot.shape or each == (old @takes)[i] }
+  }
+
+  @takes[@current].record(likeness)
+  @length += 1
+  if @takes[@current].next_phase() is none { @current += 1 }
+}
