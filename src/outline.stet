@@ -1,4 +1,5 @@
 // Reads outlines that are written as SVG path data, which any drawing program can export.
+import math { tau }
 import scan { Scanner }
 import vectors { Vec2, vec2 }
 
@@ -45,6 +46,26 @@ fn read_point(edit scanner: Scanner, origin: Point) -> Point {
   origin + vec2(x, y)
 }
 
+// A flag is one digit, and needs no space after it.
+fn read_flag(edit scanner: Scanner) -> Bool {
+  scanner.skip_while(separators)
+  if scanner.eat("0") { return false }
+  if scanner.eat("1") { return true }
+  fail scanner.error("expected 0 or 1")
+}
+
+// Part of an ellipse. Four of them join two points, and the flags choose one.
+data Arc { radii: Point, degrees: F64, is_large: Bool, is_clockwise: Bool }
+
+fn read_arc(edit scanner: Scanner) -> Arc {
+  radii = read_point(edit scanner, vec2(0.0, 0.0)).abs()
+  degrees = read_number(edit scanner)
+  is_large = read_flag(edit scanner)
+  Arc { radii, degrees, is_large, is_clockwise: read_flag(edit scanner) }
+}
+
+fn direction(angle: F64) -> Point { vec2(angle.cos(), angle.sin()) }
+
 // The last control point of the curve that was just drawn, which S and T mirror.
 type Handle = straight | cubic(Point) | quadratic(Point)
 
@@ -87,6 +108,33 @@ fn Pen.quadratic_to(edit self, control: Point, end: Point) {
   @handle = :quadratic(control)
 }
 
+fn Pen.arc_to(edit self, arc: Arc, end: Point) {
+  speck = 1.0e-9
+  if min(arc.radii.x, arc.radii.y) < speck or (end - @at).length() < speck { return @line_to(end) }
+
+  // Work where the ellipse is a circle and the chord's middle is the origin. The radius is 1,
+  // unless the circle has to grow to reach both ends.
+  tilt = arc.degrees.to_radians()
+  middle = @at.mix(end, 0.5)
+  start = (@at - middle).rotate(direction(-tilt)).over(arc.radii)
+  half_chord = start.length()
+  radius = max(half_chord, 1.0)
+  side = if arc.is_large == arc.is_clockwise { 1.0 } else { -1.0 }
+  rise = (radius * radius - half_chord * half_chord).sqrt()
+  center = start.perpendicular().scale(side * rise / half_chord)
+
+  small_angle = 2.0 * (half_chord / radius).asin()
+  angle = if arc.is_large { tau - small_angle } else { small_angle }
+  sweep = if arc.is_clockwise { angle } else { -angle }
+  pieces = 2 * pieces_per_curve
+  for piece in 1..pieces {
+    on_circle = center + (start - center).rotate(direction(sweep * F64(piece) / F64(pieces)))
+    @line_to(middle + on_circle.times(arc.radii).rotate(direction(tilt)))
+  }
+
+  @line_to(end)
+}
+
 // Reads one set of a command's numbers, and draws it. Returns false for an unknown command.
 fn Pen.draw(edit self, command: Char, edit scanner: Scanner) -> Bool {
   origin = if command is 'a'..='z' { @at } else { vec2(0.0, 0.0) }
@@ -112,6 +160,10 @@ fn Pen.draw(edit self, command: Char, edit scanner: Scanner) -> Bool {
     't' => {
       control = if @handle is :quadratic(handle) { @at + (@at - handle) } else { @at }
       @quadratic_to(control, read_point(edit scanner, origin))
+    }
+    'a' => {
+      arc = read_arc(edit scanner)
+      @arc_to(arc, read_point(edit scanner, origin))
     }
     'z' => @close()
     else => return false
