@@ -60,3 +60,9 @@ pub fn improve(edit solution: Field, charge: Field) {
 
   relax(edit solution, charge, smoothing_sweeps)
 }
+
+// Returns the solution at a cell of the grid, or at one just beyond its border.
+pub inline fn value(solution: Field, x: Int, y: Int) -> F32 {
+  is_inside = 0 <= x < solution.width and 0 <= y < solution.height
+  if is_inside { solution.at(x, y) } else { -solution.nearest(x, y) }
+}
