@@ -58,6 +58,13 @@ pub inline fn Patch.value(self) -> F32 {
   top + (low - top) * @down
 }
 
+// Returns the nearest number to `wanted` that's within the range of the four cells.
+pub inline fn Patch.limit(self, wanted: F32) -> F32 {
+  low = min(min(@top_left, @top_right), min(@low_left, @low_right))
+  high = max(max(@top_left, @top_right), max(@low_left, @low_right))
+  min(max(wanted, low), high)
+}
+
 // Returns the value between cells, by bilinear interpolation.
 pub inline fn Field.sample(self, x: F32, y: F32) -> F32 { @patch(x, y).value() }
 

@@ -1,0 +1,84 @@
+// The smoke itself. It's kept on a finer grid than the air, so that it's drawn out into thin wisps.
+// Places and amounts are given in the air's cells.
+import shading { Vec2, smoothstep, vec2 }
+import ./field { Field, Span }
+import ./flow { Flow, gradient }
+
+// The smoke has this many cells each way for each of the air's.
+pub const detail = 4
+
+// Only this module can change the density, and only `puff` adds to it.
+pub type Smoke { pub readonly density: Field }
+
+pub fn Smoke.new(columns: Span, rows: Span) -> Smoke {
+  Smoke { density: Field.new(columns * detail, rows * detail) }
+}
+
+inline fn to_coarse(x: Int, y: Int) -> Vec2 {
+  vec2((F32(x) + 0.5) / F32(detail) - 0.5, (F32(y) + 0.5) / F32(detail) - 0.5)
+}
+
+pub inline fn to_fine(at: Vec2) -> Vec2 { at.map(each => (each + 0.5) * F32(detail) - 0.5) }
+
+// The density of each of the air's cells.
+pub fn Smoke.coarse(self) -> Field { @density.shrunk(detail) }
+
+pub fn Smoke.amount(self) -> F32 { @density.total() / F32(detail * detail) }
+
+// Adds a soft, round puff, which raises the density at its middle by `thickness`.
+pub fn Smoke.puff(edit self, at: Vec2, radius: F32, thickness: F32) {
+  first = to_fine(at - vec2(radius, radius))
+  last = to_fine(at + vec2(radius, radius))
+  width = @density.width
+  height = @density.height
+  for y in first.y.to_int_clamped(0, height - 1)..=last.y.to_int_clamped(0, height - 1) {
+    for x in first.x.to_int_clamped(0, width - 1)..=last.x.to_int_clamped(0, width - 1) {
+      share = 1.0 - smoothstep(0.0, radius, (to_coarse(x, y) - at).length())
+      @density.cells[y * width + x] += thickness * share
+    }
+  }
+}
+
+pub fn Smoke.thin(edit self, kept: F32) {
+  require 0.0 <= kept <= 1.0
+
+  for edit cell in @density.cells { cell *= kept }
+}
+
+// Carries the smoke along a flow, by MacCormack's method: look upstream, see how far that's off by
+// coming back again, and correct for half of it. Where the flow converges, the smoke thickens.
+pub fn Smoke.carry(edit self, wind: Flow, seconds: F32) {
+  amount_before = @amount()
+  back = wind.travel(-seconds)
+  ahead = wind.travel(seconds)
+  squeeze = Field.of(back.x.width, back.x.height, (x, y) => {
+    across = gradient(back.x, x, y)
+    down = gradient(back.y, x, y)
+    max((1.0 + across.x) * (1.0 + down.y) - across.y * down.x, 0.0)
+  })
+
+  width = @density.width
+  height = @density.height
+  guess = Field.of(width, height, (x, y) => {
+    from = moved(x, y, back)
+    @density.sample(from.x, from.y)
+  })
+
+  @density = Field.of(width, height, (x, y) => {
+    // The outer cells stay empty, so smoke that leaves is gone, and the air that enters is clean.
+    if x == 0 or y == 0 or x == width - 1 or y == height - 1 { return 0.0 }
+    from = moved(x, y, back)
+    to = moved(x, y, ahead)
+    corrected = guess.at(x, y) + 0.5 * (@density.at(x, y) - guess.sample(to.x, to.y))
+    here = to_coarse(x, y)
+    @density.patch(from.x, from.y).limit(corrected) * squeeze.sample(here.x, here.y)
+  })
+
+  // Looking upstream can count some smoke twice, which would let it grow out of nothing.
+  amount_after = @amount()
+  if amount_after > amount_before { @thin(amount_before / amount_after) }
+}
+
+inline fn moved(x: Int, y: Int, travel: Flow) -> Vec2 {
+  vec2(F32(x), F32(y)) + travel.sample(to_coarse(x, y)).scale(F32(detail))
+}
