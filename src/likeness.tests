@@ -1,0 +1,22 @@
+// A band of columns, in a field that's ten wide.
+fn band(from: Int, to: Int, density: F32) -> Field {
+  Field.of(10, 2, (x, _) => if from <= x < to { density } else { 0.0 })
+}
+
+test "solid smoke in just the shape is a perfect likeness" {
+  expect measure(band(2, 6, each(0.5, 1.0, 9.0)), band(2, 6, 1.0)) == 100
+}
+
+test "no smoke, or smoke somewhere else, is no likeness" {
+  expect measure(band(0, 0, 0.0), band(2, 6, 1.0)) == 0
+  expect measure(band(6, 10, 1.0), band(2, 6, 1.0)) == 0
+  expect measure(band(0, 0, 0.0), band(0, 0, 0.0)) == 0
+}
+
+test "gaps, thin smoke and a fog that hides the shape all count against it" {
+  expect measure(band(2, 4, 9.0), band(2, 6, 1.0)) == 50
+  expect measure(band(2, 6, 0.125), band(2, 6, 1.0)) == 25
+  expect measure(band(0, 10, 1.0), band(2, 6, 1.0)) == 40
+}
+
+test "it rounds down" { expect measure(band(0, 2, 1.0), band(0, 3, 1.0)) == 66 }
