@@ -1,0 +1,96 @@
+// Reads the animator's story file, and checks all of it before any frame is made.
+import json { Json }
+import vectors { vec2 }
+import ./layout { Layout, Pixels, Resolution }
+import ./outline { Outline, Point }
+import ./timeline { Cue, FrameCount, Percent }
+
+pub type FrameRate = Int where 1 <= it <= 1000
+type Threshold = Int where 1 <= it <= 100
+type Seconds = F64 where 0.0 < it <= 86_400.0, "must be above 0 seconds, and at most a day"
+type SecondsOrZero = F64 where 0.0 <= it <= 86_400.0, "must be from 0 seconds to a day"
+type Name = Text where is_name(it), "must be one line, and not blank"
+
+fn is_name(text: Str) -> Bool {
+  not text.is_blank() and not text.chars.any(char => char < ' ' or char.is_unsafe_to_print())
+}
+
+// These three are the file as it's written.
+data Source is Json { x: F64, y: F64 }
+
+data Shape is Json {
+  name: Name,
+  outline: Text,
+  allowance: Seconds,
+  hold: Seconds = 1.5,
+  release: SecondsOrZero = 1.5,
+  threshold: Threshold = 75,
+}
+
+data StoryFile is Json {
+  width: Pixels = 640,
+  height: Pixels = 480,
+  fps: FrameRate = 24,
+  grid: Resolution = 160,
+  seed: u16 = 0,
+  source: Source,
+  shapes: List<Shape>,
+}
+
+// `cues` and `outlines` have an item for each shape.
+pub data Story {
+  layout: Layout,
+  fps: FrameRate,
+  seed: u16,
+  source: Point,
+  cues: List<Cue>,
+  outlines: List<Outline>,
+} where cues.size == outlines.size
+
+pub data Mistake { message: Text }
+
+// A time is rounded to the nearest frame, but one that isn't zero always gets a frame.
+fn to_frames(seconds: SecondsOrZero, fps: FrameRate) -> Size {
+  if seconds == 0.0 { return 0 }
+  max((seconds * F64(fps)).round().to_int() else panic("a day's frames fit in an Int"), 1)
+}
+
+fn Shape.cue(self, fps: FrameRate) -> Cue {
+  Cue {
+    name: @name,
+    threshold: @threshold,
+    allowance: to_frames(@allowance, fps),
+    hold: to_frames(@hold, fps),
+    release: to_frames(@release, fps),
+  }
+}
+
+fn Shape.drawn(self, grid: Layout) -> Outline {
+  drawn = outline.parse(@outline) catch e {
+    fail Mistake { message: "the outline of {@name}, at character {e.offset + 1}: {e.message}" }
+  }
+
+  if grid.fill(drawn).total() == 0.0 {
+    fail Mistake { message: "the outline of {@name} encloses nothing in the picture" }
+  }
+
+  drawn
+}
+
+pub fn parse(text: [u8]) -> Story {
+  file = json.decode_strict<StoryFile>(text) catch e { fail Mistake { message: "{e}" } }
+  if file.shapes.is_empty() { fail Mistake { message: "there are no shapes" } }
+  if not (0.0 <= file.source.x <= F64(file.width) and 0.0 <= file.source.y <= F64(file.height)) {
+    fail Mistake { message: "the source is outside the picture" }
+  }
+
+  grid = Layout.new(file.width, file.height, file.grid)
+  Story {
+    layout: grid,
+    fps: file.fps,
+    seed: file.seed,
+    source: vec2(file.source.x, file.source.y),
+    cues: file.shapes.map(shape => shape.cue(file.fps)),
+    outlines: file.shapes.map(shape => shape.drawn(grid)),
+  }
+}

@@ -1,0 +1,44 @@
+const sample = `
+  {"source": {"x": 9, "y": 470}, "shapes": [
+    {"name": "ship", "outline": "M0 0h90v90z", "allowance": 4},
+    {"name": "whale", "outline": "M5 5h90v90z", "allowance": 0.001,
+     "hold": 0.52, "release": 0, "threshold": 60}
+  ]}
+  `
+
+// Returns what's wrong with the sample after an edit.
+fn mistake(from: Str, to: Str) -> Text {
+  _ = parse(sample.replace(from, to)) catch e { return e.message }
+  "nothing"
+}
+
+test "shapes keep their order, and their times become frames" {
+  story = parse(sample)
+  expect story.cues == [
+    Cue { name: "ship", threshold: 75, allowance: 96, hold: 36, release: 36 },
+    Cue { name: "whale", threshold: 60, allowance: 1, hold: 12, release: 0 },
+  ]
+  expect story.outlines.map(drawn => drawn.loops[0][0].x) == [0.0, 5.0]
+  expect (story.layout.width, story.layout.height, story.fps) == (640, 480, 24)
+}
+
+test "a bad outline is reported by its shape's name" {
+  expect mistake("M5 5h90", "M5 5h") == "the outline of whale, at character 6: expected a number"
+  expect mistake("M5 5h90v90z", each("M5 5h90", "M700 5h90v90z"))
+    == "the outline of whale encloses nothing in the picture"
+}
+
+test "a story needs a source in the picture, and a shape" {
+  expect mistake("470", each("481", "-1", `"NaN"`)) == "the source is outside the picture"
+  expect parse(`{"source": {"x": 9, "y": 9}, "shapes": []}`) fails Mistake {
+    message: "there are no shapes",
+  }
+}
+
+test "a bad or misspelled setting is reported by its place" {
+  expect mistake("0.001", each("0", "-1", "1e9"))
+    == `"shapes[1].allowance": must be above 0 seconds, and at most a day`
+  expect mistake("60", "101") == `"shapes[1].threshold": must be 1 to 100`
+  expect mistake("whale", each(" ", `a\nb`)) == `"shapes[1].name": must be one line, and not blank`
+  expect mistake("hold", "hodl").contains("hodl")
+}
