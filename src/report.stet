@@ -1,0 +1,96 @@
+// Writes the timing report.
+import unicode
+import ./story { FrameRate }
+import ./timeline { Outcome, Take, Timeline }
+
+table describe(outcome: Outcome) -> Str {
+  :formed       => "formed"
+  :formed_late  => "formed late"
+  :never_formed => "never formed"
+}
+
+// The names of the shapes that passed their threshold neither before nor during their hold.
+pub fn never_formed(takes: [Take]) -> List<Text> {
+  claim every each in takes {
+    if not ever_passed(each) { result.has(each.cue.name) }
+  }
+
+  claim every name in result {
+    any each in takes { each.cue.name == name and not ever_passed(each) }
+  }
+
+  takes.filter(each => each.outcome() == :never_formed).map(each => each.cue.name)
+}
+
+spec fn ever_passed(each: Take) -> Bool {
+  any likeness in each.forming + each.holding { likeness >= each.cue.threshold }
+}
+
+fn seconds(frames: Int, fps: FrameRate) -> Text { "{(F64(frames) / F64(fps)).to_fixed(2)} s" }
+
+fn shape_table(takes: [Take], fps: FrameRate) -> Text {
+  var rows: List<List<Text>> = [
+    [
+      "shape", "starts", "first", "forming", "hold", "release", "frames", "best", "needed",
+      "outcome",
+    ],
+  ]
+  var first = 0
+  for each in takes {
+    rows.push([
+      each.cue.name,
+      seconds(first, fps),
+      "{first}",
+      "{each.forming.size}",
+      "{each.holding.size}",
+      "{each.releasing.size}",
+      "{each.frame_count()}",
+      "{each.best()}%",
+      "{each.cue.threshold}%",
+      describe(each.outcome()),
+    ])
+
+    first += each.frame_count()
+  }
+
+  unicode.format_table(rows, [
+    :left,
+    :right,
+    :right,
+    :right,
+    :right,
+    :right,
+    :right,
+    :right,
+    :right,
+  ])
+}
+
+pub fn timing(clip: Timeline, fps: FrameRate) -> Text {
+  var text =
+    "{clip.length.with_noun("frame", "frames")} at {fps} fps, {seconds(clip.length, fps)}\n\n"
+  text.add("{shape_table(clip.takes, fps)}\n")
+  missed = never_formed(clip.takes)
+  if missed.is_empty() { text.add("Every shape formed.\n") }
+  for name in missed { text.add("Never formed: {name}\n") }
+  text
+}
+
+// A line of CSV for each frame, for choosing thresholds and allowances. Shapes count from 1.
+pub fn likeness_log(clip: Timeline) -> Text {
+  var text = "frame,shape,phase,likeness\n", frame = 0
+  for index, each in clip.takes {
+    for (phase, likenesses) in [
+      ("forming", each.forming),
+      ("hold", each.holding),
+      ("release", each.releasing),
+    ] {
+      for likeness in likenesses {
+        text.add("{frame},{index + 1},{phase},{likeness}\n")
+        frame += 1
+      }
+    }
+  }
+
+  text
+}
