@@ -1,5 +1,5 @@
 // These tests run the real main on a simulated machine.
-import server/scenarios { CommandResult, read_file, read_file_bytes, run_command }
+import server/scenarios { CommandResult, read_file, read_file_bytes, run_command, write_file }
 
 // Neither shape has time to form.
 const hurried = `
@@ -49,4 +49,45 @@ test "a bad story or command line exits with 2, and makes nothing" with scenario
 
 test "a folder that can't be made exits with 1" with scenarios {
   with_tool(() => { expect run_command("hurried empty/clip").exit_code == 1 })
+}
+
+test "a new clip replaces all of a longer one, and nothing else" with scenarios {
+  others = ["clip/notes.txt", "clip/frame-7.ppm", "clip/frame-00007.png", "clip/00007"]
+  with_tool(() => {
+    write_file("longer", hurried.replace("0.03", "0.06"))
+    expect run_command("longer clip").exit_code == 0 and has_frame(7)
+    for path in others { write_file(path, "mine") }
+
+    expect run_command("hurried clip").stdout == hurried_report
+    for number in 0..8 { expect has_frame(number) == (number < 6) }
+    for path in others { expect read_file(path) == "mine" }
+  })
+}
+
+test "the story file is never replaced" with scenarios {
+  with_tool(() => {
+    write_file("clip/report.txt", hurried)
+    expect run_command("clip/report.txt clip")
+      == CommandResult { exit_code: 2, stderr: "smoke: the clip would replace the story file\n" }
+    expect read_file("clip/report.txt") == hurried
+  })
+}
+
+test "a run that fills the disk leaves no report" with scenarios {
+  with_tool(() => {
+    expect run_command("hurried clip").exit_code == 0
+    write_file("larger", hurried.replace(`"height": 12`, `"height": 16`))
+    scenarios.main_host().edit_disk(disk => { disk.free_bytes = 0 })
+    expect run_command("larger clip").exit_code == 1
+    expect read_file("clip/report.txt") is none
+  })
+}
+
+test "two runs never mix their frames in one folder" with scenarios {
+  with_tool(() => {
+    brief = hurried.replace("0.03", "0.01").replace(`"release": 0.01`, `"release": 0`)
+    write_file("first", brief)
+    write_file("second", brief.replace(`"x": 2`, `"x": 9`))
+    scenarios.check_concurrent("first clip", "second clip", busy: ["another run is using"])
+  })
 }

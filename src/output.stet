@@ -6,13 +6,37 @@ const log_name = "likeness.csv"
 
 fn frame_name(number: Int) -> Text { "frame-{number.zero_pad(5)}.ppm" }
 
-// A frame can be made again, so it isn't worth waiting for the disk.
+fn is_frame_name(name: Str) -> Bool {
+  digits = name.trim_prefix("frame-").trim_suffix(".ppm")
+  digits.to_int() is some(number) and number >= 0 and name == frame_name(number)
+}
+
+fn is_clip_file(name: Str) -> Bool {
+  name == report_name or name == log_name or is_frame_name(name)
+}
+
+// Returns true if `path` is one of the files that `clear` would remove.
+pub fn would_replace(folder: Path, path: Path) -> Bool {
+  io.list_names(folder).any(name => is_clip_file(name) and io.is_same_file("{folder}/{name}", path))
+}
+
+// Removes an earlier clip, whose last frames would otherwise be left on the end of a shorter one.
+// Its report goes first, so that it's never found beside frames that it doesn't describe.
+pub fn clear(folder: Path) {
+  io.remove("{folder}/{report_name}")
+  for name in io.list_names(folder) {
+    if is_clip_file(name) { io.remove("{folder}/{name}", durable: false) }
+  }
+}
+
+// Frames are synced all together, by `finish`.
 pub fn save_frame(folder: Path, number: Size, picture: [u8]) {
   io.save("{folder}/{frame_name(number)}", picture, durable: false)
 }
 
 // The report comes last, so a folder that has one has a whole clip.
 pub fn finish(folder: Path, report: Str, log: Str) {
-  io.save("{folder}/{log_name}", log)
+  io.save("{folder}/{log_name}", log, durable: false)
+  io.sync_tree(folder)
   io.save("{folder}/{report_name}", report)
 }
