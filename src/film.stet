@@ -18,7 +18,7 @@ pub fn shoot(tale: Story, folder: Path) -> Timeline {
 
   var clip = Timeline.new(tale.cues), room = Stage.new(tale)
   while clip.next_shot() is some(shot) {
-    likeness = room.advance(tale.layout.fill(tale.outlines[shot.shape]))
+    likeness = room.advance(shot)
     output.save_frame(folder, shot.number, room.picture())
     clip.record(likeness)
   }

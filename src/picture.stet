@@ -11,7 +11,7 @@ const shadowed_smoke = rgb(0.42, 0.50, 0.64)
 const lit_smoke = rgb(0.97, 0.96, 0.93)
 
 // How quickly smoke hides the room as it thickens.
-const opacity: F32 = 1.5
+const opacity: F32 = 1.2
 
 // `at` and `source` are in the grid's cells.
 fn color(cloud: Smoke, grid: Layout, source: Vec2, at: Vec2) -> Rgb {
@@ -22,7 +22,7 @@ fn color(cloud: Smoke, grid: Layout, source: Vec2, at: Vec2) -> Rgb {
   // The light is above and to the left, so a wisp is bright where there's less smoke that way.
   toward_light = smoke.to_fine(at - vec2(0.004, 0.006).scale(length))
   relief = density - cloud.density.sample(toward_light.x, toward_light.y)
-  light = shading.saturate(0.62 + 0.8 * relief / (0.5 + density))
+  light = shading.saturate(0.55 + 0.15 * density + 0.35 * relief / (0.5 + density))
 
   distance_squared = (at - source).length_squared() / (length * length)
   warmth = 1.0 / (1.0 + 90.0 * distance_squared)

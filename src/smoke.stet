@@ -39,10 +39,16 @@ pub fn Smoke.puff(edit self, at: Vec2, radius: F32, thickness: F32) {
   }
 }
 
-pub fn Smoke.thin(edit self, kept: F32) {
-  require 0.0 <= kept <= 1.0
+// Blends each cell with its neighbors by `softening`, and keeps a share of it. Both are from 0
+// to 1.
+pub fn Smoke.disperse(edit self, softening: F32, kept: Field) {
+  require 0.0 <= softening <= 1.0, kept.cells.all(share => 0.0 <= share <= 1.0)
 
-  for edit cell in @density.cells { cell *= kept }
+  @density = Field.of(@density.width, @density.height, (x, y) => {
+    beside = @density.nearest(x - 1, y) + @density.nearest(x + 1, y)
+    around = beside + @density.nearest(x, y - 1) + @density.nearest(x, y + 1)
+    shading.mix(@density.at(x, y), 0.25 * around, softening) * kept.at(x / detail, y / detail)
+  })
 }
 
 // Carries the smoke along a flow, by MacCormack's method: look upstream, see how far that's off by
@@ -76,7 +82,9 @@ pub fn Smoke.carry(edit self, wind: Flow, seconds: F32) {
 
   // Looking upstream can count some smoke twice, which would let it grow out of nothing.
   amount_after = @amount()
-  if amount_after > amount_before { @thin(amount_before / amount_after) }
+  if amount_after > amount_before {
+    for edit cell in @density.cells { cell *= amount_before / amount_after }
+  }
 }
 
 inline fn moved(x: Int, y: Int, travel: Flow) -> Vec2 {

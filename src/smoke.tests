@@ -43,3 +43,11 @@ test "no flow makes smoke, or less than none" (seed: u16, speed: u8) {
   expect smoke.amount() <= puffed().amount() * 1.0001
   expect smoke.density.cells.all(cell => cell >= 0.0)
 }
+
+test "dispersing softens the smoke, and loses only the share that isn't kept" {
+  var smoke = puffed()
+  smoke.disperse(1.0, Field.of(16, 16, (_, _) => 0.5))
+  expect smoke.amount().is_near(0.5 * puffed().amount(), 0.001)
+  expect smoke.density.cells.count(cell => cell > 0.0)
+    > puffed().density.cells.count(cell => cell > 0.0)
+}

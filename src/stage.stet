@@ -2,59 +2,61 @@
 //
 // Lengths in the constants are shares of the picture's longer side, and times are in seconds, so a
 // story plays much the same at any grid size and frame rate.
-import shading { Vec2, noise, vec2 }
+import shading { Vec2, noise, smoothstep, vec2 }
 import ./air { Air }
 import ./field { Field }
 import ./flow { Flow, gradient }
-import ./layout { Layout }
 import ./likeness
 import ./picture
 import ./smoke { Smoke }
-import ./story { FrameRate, Story }
-import ./timeline { Percent }
+import ./steering { Guide }
+import ./story { Story }
+import ./timeline { Percent, Phase, Shot }
 
 const min_steps_per_second = 72
-const buoyancy: F32 = 0.45
-const source_heat: F32 = 2.5  // This lifts new smoke clear of the source.
-const drag: F32 = 0.5
-const swirl: F32 = 0.03
-const draft: F32 = 0.5
-const fade_rate: F32 = 0.25
-const source_radius: F32 = 0.018
-const idle_puff: F32 = 12.0
 
-pub type Stage {
-  grid: Layout,
-  fps: FrameRate,
-  source: Vec2,
-  seed: u16,
-  air: Air,
-  smoke: Smoke,
-  steps_taken: Int = 0,
+const buoyancy: F32 = 0.45
+const source_heat: F32 = 2.5  // lifts new smoke clear of the source
+const swirl: F32 = 0.03
+const draft: F32 = 0.65
+const drag: F32 = 0.5
+const calm_drag: F32 = 3.0  // more drag, where a shape is settling
+const fade_rate: F32 = 0.35
+
+const source_radius: F32 = 0.018
+const idle_puff: F32 = 6.0  // density a second, at the middle of the source
+const full_puff: F32 = 32.0
+
+pub type Stage { tale: Story, air: Air, smoke: Smoke, guide: Guide, steps_taken: Int = 0 }
+
+fn guide_for(tale: Story, shape: Size) -> Guide {
+  allowance_seconds = F32(tale.cues[shape].allowance) / F32(tale.fps)
+  Guide.new(tale.layout.fill(tale.outlines[shape]), F32(tale.layout.resolution), allowance_seconds)
 }
 
 pub fn Stage.new(tale: Story) -> Stage {
-  grid = tale.layout
+  (columns, rows) = (tale.layout.columns, tale.layout.rows)
   Stage {
-    grid,
-    fps: tale.fps,
-    source: grid.to_grid(tale.source).to_f32(),
-    seed: tale.seed,
-    air: Air.new(grid.columns, grid.rows),
-    smoke: Smoke.new(grid.columns, grid.rows),
+    tale,
+    air: Air.new(columns, rows),
+    smoke: Smoke.new(columns, rows),
+    guide: guide_for(tale, 0),
   }
 }
 
-fn Stage.steps_per_frame(self) -> Int { min_steps_per_second.ceil_div(@fps) }
-fn Stage.step_seconds(self) -> F32 { 1.0 / F32(@fps * @steps_per_frame()) }
+fn Stage.steps_per_frame(self) -> Int { min_steps_per_second.ceil_div(@tale.fps) }
+fn Stage.step_seconds(self) -> F32 { 1.0 / F32(@tale.fps * @steps_per_frame()) }
 fn Stage.time(self) -> F32 { F32(@steps_taken) * @step_seconds() }
+fn Stage.length(self) -> F32 { F32(@tale.layout.resolution) }
+fn Stage.source(self) -> Vec2 { @tale.layout.to_grid(@tale.source).to_f32() }
 
 // The room's drafts are eddies that drift slowly upward. They follow this field's contours.
 fn Stage.drafts(self) -> Field {
-  length = F32(@grid.resolution)
+  length = @length()
   time = @time()
-  start = vec2(shading.random(2 * Int(@seed)), shading.random(2 * Int(@seed) + 1)) * 200.0
-  Field.of(@grid.columns, @grid.rows, (x, y) => {
+  seed = Int(@tale.seed)
+  start = vec2(shading.random(2 * seed), shading.random(2 * seed + 1)) * 200.0
+  Field.of(@tale.layout.columns, @tale.layout.rows, (x, y) => {
     at = vec2(F32(x), F32(y)) / length
     large = noise(start + at * 9.0 + vec2(0.3, 0.8) * time)
     small = noise(start + at * 23.0 + vec2(-0.9, 1.3) * time)
@@ -62,33 +64,74 @@ fn Stage.drafts(self) -> Field {
   })
 }
 
-fn Stage.step(edit self) {
-  seconds = @step_seconds()
-  length = F32(@grid.resolution)
-  radius = max(source_radius * length, 1.0)
-  @smoke.puff(@source, radius, idle_puff * seconds)
+// The pipe smolders by itself, and gives larger puffs while the shape needs smoke. Returns the
+// puff's radius, in cells.
+fn Stage.puff(edit self) -> F32 {
+  hunger = @guide.hunger(@smoke.amount())
+  breath = 1.0 + 0.8 * (9.0 * @time()).sin()
+  rate = idle_puff * (1.0 - 0.8 * @guide.grip) + full_puff * hunger * breath
+  radius = max(source_radius * (1.0 + hunger) * @length(), 1.0)
+  @smoke.puff(@source(), radius, rate * @step_seconds())
+  radius
+}
 
-  density = @smoke.coarse()
-  spin = air.confinement(@air.wind())
+// As the guide takes hold, its force takes the place of the smoke's own lift.
+fn Stage.forces(self, density: Field, puff_radius: F32) -> Flow {
+  (length, source, grip) = (@length(), @source(), @guide.grip)
+  wind = @air.wind()
+  spin = air.confinement(wind)
   drafts = @drafts()
-  force = Flow.of(@grid.columns, @grid.rows, (x, y) => {
+  Flow.of(density.width, density.height, (x, y) => {
     thickness = min(density.at(x, y), 1.0)
-    heat = 1.0 - shading.smoothstep(0.0, 2.0 * radius, (vec2(F32(x), F32(y)) - @source).length())
-    lift = vec2(0.0, -buoyancy * thickness - source_heat * heat)
-    gust = gradient(drafts, x, y).perpendicular() * (draft * thickness)
-    (lift + gust + spin.at(x, y) * swirl) * length
+    calm = @guide.calm(x, y)
+    heat = 1.0 - smoothstep(0.0, 2.0 * puff_radius, (vec2(F32(x), F32(y)) - source).length())
+    lift = buoyancy * thickness * (1.0 - grip) + source_heat * heat * (1.0 - 0.6 * grip)
+    gust = gradient(drafts, x, y).perpendicular() * (draft * (1.0 - 0.55 * calm))
+    eddies = spin.at(x, y) * (swirl * (1.0 - 0.8 * calm))
+    push = vec2(0.0, -lift) + (gust + @guide.force(x, y)) * thickness + eddies
+    push * length - wind.at(x, y) * (calm_drag * (0.2 * grip + 0.8 * calm))
+  })
+}
+
+fn Stage.move_smoke(edit self) {
+  (seconds, length) = (@step_seconds(), @length())
+  (columns, rows) = (@tale.layout.columns, @tale.layout.rows)
+  wind = @air.wind()
+  @smoke.carry(
+    Flow.of(columns, rows, (x, y) => wind.at(x, y) + @guide.drift(x, y) * length),
+    seconds,
+  )
+
+  // Smoke doesn't fade in a shape, or the pipe would need a thick plume to keep the shape full.
+  kept = Field.of(columns, rows, (x, y) => {
+    shelter = @guide.grip * (0.5 + 0.5 * @guide.nearness(x, y))
+    1.0 - fade_rate * seconds * (1.0 - shelter)
   })
 
-  @air.step(seconds, force, drag)
-  @smoke.carry(@air.wind(), seconds)
-  @smoke.thin((-fade_rate * seconds).exp())
+  // The drift presses wisps into hard creases unless they're softened.
+  @smoke.disperse(seconds * (2.0 + 10.0 * @guide.focus), kept)
+}
+
+fn Stage.step(edit self, phase: Phase) {
+  seconds = @step_seconds()
+  match phase {
+    :forming | :holding => @guide.tighten(seconds)
+    :releasing => @guide.loosen(seconds)
+  }
+
+  puff_radius = @puff()
+  density = @smoke.coarse()
+  @guide.observe(density, @time())
+  @air.step(seconds, @forces(density, puff_radius), drag)
+  @move_smoke()
   @steps_taken += 1
 }
 
-// Runs the simulation for one frame, and returns how much the smoke then looks like the shape.
-pub fn Stage.advance(edit self, shape: Field) -> Percent {
-  for _ in 0..@steps_per_frame() { @step() }
-  likeness.measure(@smoke.coarse(), shape)
+// Runs the simulation for one frame, and returns how much the smoke then looks like its shape.
+pub fn Stage.advance(edit self, shot: Shot) -> Percent {
+  if shot.phase is :forming and shot.frames_in == 0 { @guide = guide_for(@tale, shot.shape) }
+  for _ in 0..@steps_per_frame() { @step(shot.phase) }
+  likeness.measure(@smoke.coarse(), @guide.shape)
 }
 
-pub fn Stage.picture(self) -> List<u8> { picture.paint(@smoke, @grid, @source) }
+pub fn Stage.picture(self) -> List<u8> { picture.paint(@smoke, @tale.layout, @source()) }

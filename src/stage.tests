@@ -1,17 +1,29 @@
-// A small, coarse story, with a square well to the right of the source.
+import ./story { FrameRate }
+
+// A small, coarse story. Neither shape is above the source, or overlaps the other.
 const small_file = `
-  {"width": 24, "height": 24, "grid": 24, "source": {"x": 6, "y": 22},
-   "shapes": [{"name": "square", "outline": "M11 5h8v8h-8z", "allowance": 4}]}
+  {"width": 24, "height": 24, "grid": 24, "source": {"x": 6, "y": 22}, "shapes": [
+    {"name": "square", "outline": "M12 9h8v8h-8z", "allowance": 4},
+    {"name": "bar", "outline": "M3 2h16v4H3z", "allowance": 4}
+  ]}
   `
 
-fn small_story(seed: u16 = 0, fps: FrameRate = 12) -> Story {
-  Story { ..story.parse(small_file), seed, fps }
+fn small_stage(seed: u16 = 0, fps: FrameRate = 24) -> Stage {
+  Stage.new(Story { ..story.parse(small_file), seed, fps })
 }
 
-fn left_alone(tale: Story, frames: Int) -> Stage {
-  var stage = Stage.new(tale)
-  shape = tale.layout.fill(tale.outlines[0])
-  for _ in 0..frames { _ = stage.advance(shape) }
+// Returns the last frame's likeness.
+fn Stage.play(edit self, shape: Size, phase: Phase, frames: Int) -> Percent {
+  var latest: Percent = 0
+  for frames_in in 0..frames {
+    latest = @advance(Shot { number: 0, shape, phase, frames_in })
+  }
+
+  latest
+}
+
+fn left_alone(take stage: Stage, frames: Int) -> Stage {
+  _ = stage.play(0, :releasing, frames)
   stage
 }
 
@@ -27,17 +39,43 @@ fn Stage.middle(self) -> Vec2 {
 }
 
 test "smoke starts at the source, and rises" {
-  expect (left_alone(small_story(), 1).middle() - vec2(6.0, 22.0)).length() < 0.5
-  expect left_alone(small_story(), 24).middle().y < 20.0
+  expect (left_alone(small_stage(), 2).middle() - vec2(6.0, 22.0)).length() < 0.5
+  expect left_alone(small_stage(), 48).middle().y < 20.0
 }
 
 test "the frame rate doesn't change how the smoke moves" {
-  expect left_alone(small_story(fps: 6), 3).picture()
-    == left_alone(small_story(fps: 24), 12).picture()
+  expect left_alone(small_stage(fps: 6), 3).picture() == left_alone(small_stage(), 12).picture()
 }
 
 test "a seed repeats its smoke, and another seed doesn't" {
-  first = left_alone(small_story(seed: 1), 6).picture()
-  expect first == left_alone(small_story(seed: 1), 6).picture()
-  expect first != left_alone(small_story(seed: 2), 6).picture()
+  first = left_alone(small_stage(seed: 1), 12).picture()
+  expect first == left_alone(small_stage(seed: 1), 12).picture()
+  expect first != left_alone(small_stage(seed: 2), 12).picture()
+}
+
+test "smoke forms a shape, keeps it, curls away, and forms the next" {
+  set_time_limit(120s)
+  var stage = small_stage()
+  expect stage.play(0, :forming, 144) >= 60
+  expect stage.play(0, :holding, 24) >= 60
+  expect stage.play(0, :releasing, 48) < 30
+  expect stage.play(1, :forming, 144) >= 60
+}
+
+test "a shape has no smoke until some has had time to come from the source" {
+  var stage = small_stage()
+  _ = stage.play(0, :forming, 12)
+  density = stage.smoke.coarse()
+  for i, share in stage.guide.shape.cells {
+    if share > 0.0 { expect density.cells[i] < 1.0e-6 }
+  }
+}
+
+test "the pipe puffs more for a shape, and eases off once there's enough" {
+  set_time_limit(120s)
+  var stage = small_stage()
+  _ = stage.play(0, :forming, 36)
+  expect stage.smoke.amount() > 3.0 * left_alone(small_stage(), 36).smoke.amount()
+  _ = stage.play(0, :holding, 144)
+  expect stage.smoke.amount().is_near(64.0, 10.0)
 }
