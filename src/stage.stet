@@ -103,9 +103,11 @@ fn Stage.move_smoke(edit self) {
   )
 
   // Smoke doesn't fade in a shape, or the pipe would need a thick plume to keep the shape full.
+  // But a surplus does, such as what's left of a larger shape.
+  surplus = @guide.surplus(@smoke.amount())
   kept = Field.of(columns, rows, (x, y) => {
     shelter = @guide.grip * (0.5 + 0.5 * @guide.nearness(x, y))
-    1.0 - fade_rate * seconds * (1.0 - shelter)
+    1.0 - fade_rate * seconds * (1.0 - shelter + surplus)
   })
 
   // The drift presses wisps into hard creases unless they're softened.

@@ -79,3 +79,11 @@ test "the pipe puffs more for a shape, and eases off once there's enough" {
   _ = stage.play(0, :holding, 144)
   expect stage.smoke.amount().is_near(64.0, 10.0)
 }
+
+test "a shape forms in a room that has far too much smoke for it" {
+  set_time_limit(120s)
+  var stage = small_stage()
+  stage.smoke.puff(vec2(18.0, 16.0), 9.0, 4.0)
+  expect stage.smoke.amount() > 4.0 * 64.0
+  expect stage.play(0, :forming, 192) >= 70
+}

@@ -116,6 +116,9 @@ pub fn Guide.hunger(self, amount: F32) -> F32 {
   @grip * shading.saturate(lack / 0.03)
 }
 
+// How far the room's smoke is beyond what the shape can hold, from 0 to 1.
+pub fn Guide.surplus(self, amount: F32) -> F32 { @grip * smoothstep(1.05, 1.6, amount / @area) }
+
 // This is 1 in the shape, and falls to 0 away from it.
 pub inline fn Guide.nearness(self, x: Int, y: Int) -> F32 {
   1.0 - smoothstep(0.0, reach * @length, @distance.at(x, y))
