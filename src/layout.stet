@@ -84,4 +84,12 @@ pub fn Layout.fill(self, drawn: Outline) -> Field {
   filled
 }
 
+// Returns how much of each cell is inside the picture.
+pub fn Layout.in_view(self) -> Field {
+  (right, bottom) = (F64(@width), F64(@height))
+  @fill(Outline {
+    loops: [[vec2(0.0, 0.0), vec2(right, 0.0), vec2(right, bottom), vec2(0.0, bottom)]],
+  })
+}
+
 fn sample_position(index: Int) -> F64 { (F64(index) + 0.5) / F64(samples_per_side) - 0.5 }

@@ -33,5 +33,6 @@ test "a loop that runs the other way is a hole, and one that runs the same way i
 
 test "only what's inside the picture is filled" {
   expect filled("M-99-99H99V99H-99z").total() == 1600.0
+  expect filled("M-99-99H99V99H-99z") == Layout.new(40, 40, 40).in_view()
   expect filled("M41 0h2v9h-2z").total() == 0.0
 }

@@ -3,20 +3,28 @@ fn band(from: Int, to: Int, density: F32) -> Field {
   Field.of(10, 2, (x, _) => if from <= x < to { density } else { 0.0 })
 }
 
+fn in_full_view(density: Field, shape: Field) -> Percent {
+  measure(density, shape, band(0, 10, 1.0))
+}
+
 test "solid smoke in just the shape is a perfect likeness" {
-  expect measure(band(2, 6, each(0.5, 1.0, 9.0)), band(2, 6, 1.0)) == 100
+  expect in_full_view(band(2, 6, each(0.5, 1.0, 9.0)), band(2, 6, 1.0)) == 100
 }
 
 test "no smoke, or smoke somewhere else, is no likeness" {
-  expect measure(band(0, 0, 0.0), band(2, 6, 1.0)) == 0
-  expect measure(band(6, 10, 1.0), band(2, 6, 1.0)) == 0
-  expect measure(band(0, 0, 0.0), band(0, 0, 0.0)) == 0
+  expect in_full_view(band(0, 0, 0.0), band(2, 6, 1.0)) == 0
+  expect in_full_view(band(6, 10, 1.0), band(2, 6, 1.0)) == 0
+  expect in_full_view(band(0, 0, 0.0), band(0, 0, 0.0)) == 0
 }
 
 test "gaps, thin smoke and a fog that hides the shape all count against it" {
-  expect measure(band(2, 4, 9.0), band(2, 6, 1.0)) == 50
-  expect measure(band(2, 6, 0.125), band(2, 6, 1.0)) == 25
-  expect measure(band(0, 10, 1.0), band(2, 6, 1.0)) == 40
+  expect in_full_view(band(2, 4, 9.0), band(2, 6, 1.0)) == 50
+  expect in_full_view(band(2, 6, 0.125), band(2, 6, 1.0)) == 25
+  expect in_full_view(band(0, 10, 1.0), band(2, 6, 1.0)) == 40
 }
 
-test "it rounds down" { expect measure(band(0, 2, 1.0), band(0, 3, 1.0)) == 66 }
+test "it rounds down" { expect in_full_view(band(0, 2, 1.0), band(0, 3, 1.0)) == 66 }
+
+test "smoke outside the picture doesn't count" {
+  expect measure(band(0, 6, 1.0), band(2, 6, 1.0), band(2, 8, 1.0)) == 100
+}

@@ -27,7 +27,14 @@ const source_radius: F32 = 0.018
 const idle_puff: F32 = 6.0  // density a second, at the middle of the source
 const full_puff: F32 = 32.0
 
-pub type Stage { tale: Story, air: Air, smoke: Smoke, guide: Guide, steps_taken: Int = 0 }
+pub type Stage {
+  tale: Story,
+  air: Air,
+  smoke: Smoke,
+  guide: Guide,
+  in_view: Field,
+  steps_taken: Int = 0,
+}
 
 fn guide_for(tale: Story, shape: Size) -> Guide {
   allowance_seconds = F32(tale.cues[shape].allowance) / F32(tale.fps)
@@ -41,6 +48,7 @@ pub fn Stage.new(tale: Story) -> Stage {
     air: Air.new(columns, rows),
     smoke: Smoke.new(columns, rows),
     guide: guide_for(tale, 0),
+    in_view: tale.layout.in_view(),
   }
 }
 
@@ -133,7 +141,7 @@ fn Stage.step(edit self, phase: Phase) {
 pub fn Stage.advance(edit self, shot: Shot) -> Percent {
   if shot.phase is :forming and shot.frames_in == 0 { @guide = guide_for(@tale, shot.shape) }
   for _ in 0..@steps_per_frame() { @step(shot.phase) }
-  likeness.measure(@smoke.coarse(), @guide.shape)
+  likeness.measure(@smoke.coarse(), @guide.shape, @in_view)
 }
 
 pub fn Stage.picture(self) -> List<u8> { picture.paint(@smoke, @tale.layout, @source()) }
