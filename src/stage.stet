@@ -17,7 +17,7 @@ const min_steps_per_second = 72
 
 const buoyancy: F32 = 0.45
 const source_heat: F32 = 2.5  // lifts new smoke clear of the source
-const swirl: F32 = 0.03
+const swirl: F32 = 4.0        // a rate, since it makes up for a loss that shrinks with the cells
 const draft: F32 = 0.65
 const drag: F32 = 0.5
 const calm_drag: F32 = 3.0  // more drag, where a shape is settling
@@ -95,9 +95,9 @@ fn Stage.forces(self, density: Field, puff_radius: F32) -> Flow {
     heat = 1.0 - smoothstep(0.0, 2.0 * puff_radius, (vec2(F32(x), F32(y)) - source).length())
     lift = buoyancy * thickness * (1.0 - grip) + source_heat * heat * (1.0 - 0.6 * grip)
     gust = gradient(drafts, x, y).perpendicular() * (draft * (1.0 - 0.55 * calm))
-    eddies = spin.at(x, y) * (swirl * (1.0 - 0.8 * calm))
-    push = vec2(0.0, -lift) + (gust + @guide.force(x, y)) * thickness + eddies
-    push * length - wind.at(x, y) * (calm_drag * (0.2 * grip + 0.8 * calm))
+    eddies = spin.at(x, y) * (swirl * (1.0 - 0.8 * calm) * min(4.0 * thickness, 1.0))
+    push = vec2(0.0, -lift) + (gust + @guide.force(x, y)) * thickness
+    push * length + eddies - wind.at(x, y) * (calm_drag * (0.2 * grip + 0.8 * calm))
   })
 }
 
