@@ -7,6 +7,9 @@ import ./flow { Flow, gradient }
 // The smoke has this many cells each way for each of the air's.
 pub const detail = 4
 
+// Smoke this thin can't be seen. It's dropped, so that `carry` can skip most of the room.
+const trace_density: F32 = 1.0e-4
+
 // Only this module can change the density, and only `puff` adds to it.
 pub type Smoke { pub readonly density: Field }
 
@@ -47,7 +50,8 @@ pub fn Smoke.disperse(edit self, softening: F32, kept: Field) {
   @density = Field.of(@density.width, @density.height, (x, y) => {
     beside = @density.nearest(x - 1, y) + @density.nearest(x + 1, y)
     around = beside + @density.nearest(x, y - 1) + @density.nearest(x, y + 1)
-    shading.mix(@density.at(x, y), 0.25 * around, softening) * kept.at(x / detail, y / detail)
+    softened = shading.mix(@density.at(x, y), 0.25 * around, softening)
+    if softened < trace_density { 0.0 } else { softened * kept.at(x / detail, y / detail) }
   })
 }
 
@@ -73,6 +77,7 @@ pub fn Smoke.carry(edit self, wind: Flow, seconds: F32) {
   @density = Field.of(width, height, (x, y) => {
     // The outer cells stay empty, so smoke that leaves is gone, and the air that enters is clean.
     if x == 0 or y == 0 or x == width - 1 or y == height - 1 { return 0.0 }
+    if guess.at(x, y) == 0.0 { return 0.0 }
     from = moved(x, y, back)
     to = moved(x, y, ahead)
     corrected = guess.at(x, y) + 0.5 * (@density.at(x, y) - guess.sample(to.x, to.y))

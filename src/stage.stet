@@ -119,6 +119,7 @@ fn Stage.move_smoke(edit self) {
   })
 
   // The drift presses wisps into hard creases unless they're softened.
+  // allow(slow-guard): checking `kept` costs far less than the pass over the finer grid.
   @smoke.disperse(seconds * (2.0 + 10.0 * @guide.focus), kept)
 }
 
