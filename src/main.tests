@@ -91,3 +91,39 @@ test "two runs never mix their frames in one folder" with scenarios {
     scenarios.check_concurrent("first clip", "second clip", busy: ["another run is using"])
   })
 }
+
+// The first shape is on the left and the second is on the right. The third has no time to form.
+const three_shapes = `
+  {"width": 24, "height": 24, "grid": 24, "fps": 1, "source": {"x": 12, "y": 23}, "shapes": [
+    {"name": "left", "outline": "M2 6h8v8H2z", "allowance": 9, "hold": 1, "release": 1},
+    {"name": "right", "outline": "M14 6h8v8h-8z", "allowance": 9, "hold": 1, "release": 1},
+    {"name": "speck", "outline": "M1 1h2v2H1z", "allowance": 1, "hold": 1, "release": 0}
+  ]}
+  `
+
+// Returns the number of the frame in which a shape is held, by the likeness log.
+fn held_frame(shape: Int) -> Int {
+  log = read_file("clip/likeness.csv") else panic("there's a log")
+  log.lines()[1..].find_where(line => line.contains(",{shape},hold,")) else panic("it was held")
+}
+
+fn is_smoky(frame: Int, x: Int, y: Int) -> Bool {
+  file = read_file_bytes("clip/frame-{frame.zero_pad(5)}.ppm") else panic("the frame was saved")
+  file["P6\n24 24\n255\n".size + 3 * (24 * y + x) + 2] > 70
+}
+
+test "the saved pictures show the shapes in order, as the report says" with scenarios {
+  set_time_limit(120s)
+  with_tool(() => {
+    write_file("story", three_shapes)
+    run = run_command("story clip")
+    expect run.exit_code == 0
+    expect run.stdout.count("%  formed\n") == 2
+      and run.stdout.ends_with("\n\nNever formed: speck\n")
+
+    (left, right) = (held_frame(1), held_frame(2))
+    expect left < right
+    expect is_smoky(left, 6, 10) and not is_smoky(left, 18, 10)
+    expect is_smoky(right, 18, 10) and not is_smoky(right, 6, 10)
+  })
+}

@@ -1,3 +1,6 @@
+import vectors
+import ./layout
+import ./outline
 import ./story { FrameRate }
 
 // A small, coarse story. Neither shape is above the source, or overlaps the other.
@@ -86,4 +89,36 @@ test "a shape forms in a room that has far too much smoke for it" {
   stage.smoke.puff(vec2(18.0, 16.0), 9.0, 4.0)
   expect stage.smoke.amount() > 4.0 * 64.0
   expect stage.play(0, :forming, 192) >= 70
+}
+
+type Side = Int where 1 <= it <= 24
+
+test "odd pictures, sources and shapes leave the smoke finite" (
+  width: Side,
+  height: Side,
+  across: u8,
+  down: u8,
+  size: Side,
+  seed: u16,
+) {
+  set_time_limit(120s)
+  tale = Story {
+    layout: layout.Layout.new(width, height, 16),
+    fps: 72,
+    seed,
+    source: vectors.vec2(F64(width * across), F64(height * down)) / 255.0,
+    cues: [timeline.Cue { name: "", threshold: 75, allowance: 1, hold: 1, release: 0 }],
+    outlines: [outline.parse("M0 0h{size}v{size}z")],
+  }
+
+  var stage = Stage.new(tale)
+  _ = stage.play(0, :forming, 3)
+  expect stage.smoke.density.cells.all(cell => cell.is_finite() and cell >= 0.0)
+}
+
+test "a shape whose parts are far apart fills them all" {
+  set_time_limit(120s)
+  var stage =
+    Stage.new(story.parse(small_file.replace("M12 9h8v8h-8z", "M1 12h6v6H1z M17 3h6v6h-6z")))
+  expect stage.play(0, :forming, 216) >= 65
 }

@@ -13,4 +13,8 @@ grep -qx '78 frames at 24 fps, 3.25 s' printed
 test "$(ls clip/*.ppm | wc -l)" -eq 78
 test "$(wc -c < clip/frame-00077.ppm)" -eq $((13 + 64 * 48 * 3))
 
+# The work is spread over several cores, but a second run makes the same bytes.
+"$PROGRAM" story.json again > /dev/null
+diff -r clip again
+
 "$PROGRAM" --help | grep -q usage

@@ -1,0 +1,12 @@
+#!/bin/sh
+# Makes two frames of the largest picture, on the finest grid.
+set -eu
+
+cat > story.json <<'END'
+{"width": 8192, "height": 8192, "grid": 1024, "fps": 1000, "source": {"x": 8192, "y": 8192},
+ "shapes": [{"name": "half", "outline": "M0 0H8192V8192z",
+             "allowance": 0.001, "hold": 0.001, "release": 0}]}
+END
+
+"$PROGRAM" story.json clip | grep -qx 'Never formed: half'
+test "$(wc -c < clip/frame-00001.ppm)" -eq $((17 + 8192 * 8192 * 3))
