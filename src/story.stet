@@ -37,7 +37,7 @@ data StoryFile is Json {
   shapes: List<Shape>,
 }
 
-// `cues` and `outlines` have an item for each shape.
+// `cues` and `outlines` have an item for each shape, and there's at least one.
 pub data Story {
   layout: Layout,
   fps: FrameRate,
@@ -45,7 +45,7 @@ pub data Story {
   source: Point,
   cues: List<Cue>,
   outlines: List<Outline>,
-} where cues.size == outlines.size
+} where cues.size == outlines.size and cues.size > 0
 
 pub data Mistake { message: Text }
 
@@ -71,7 +71,7 @@ fn Shape.drawn(self, grid: Layout) -> Outline {
   }
 
   if grid.fill(drawn).total() == 0.0 {
-    fail Mistake { message: "the outline of {@name} encloses nothing in the picture" }
+    fail Mistake { message: "the outline of {@name} encloses too little of the picture" }
   }
 
   drawn

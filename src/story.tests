@@ -24,8 +24,8 @@ test "shapes keep their order, and their times become frames" {
 
 test "a bad outline is reported by its shape's name" {
   expect mistake("M5 5h90", "M5 5h") == "the outline of whale, at character 6: expected a number"
-  expect mistake("M5 5h90v90z", each("M5 5h90", "M700 5h90v90z"))
-    == "the outline of whale encloses nothing in the picture"
+  expect mistake("M5 5h90v90z", each("M5 5h90", "M5 5h.1v.1z", "M700 5h90v90z"))
+    == "the outline of whale encloses too little of the picture"
 }
 
 test "a story needs a source in the picture, and a shape" {
