@@ -14,3 +14,16 @@
 5. The report names every shape that never formed, and accuses no other.
 6. Smoke comes only from the source. It's carried into a shape, and never painted there.
 7. The same story always makes the same clip.
+
+## Other rules
+- A time is rounded to the nearest frame, but one that isn't zero gets at least a frame.
+- The frame that passes the threshold is the last of the forming, and the hold starts with the next.
+- A hold runs its full time, with the steering on, even if the likeness falls again.
+- A shape's `best` likeness leaves out its release.
+- An allowance below about 6 seconds makes the steering tighten sooner, so it changes how the smoke moves as well as when it's cut off.
+- Only what's inside the picture counts, of both an outline and the smoke. An outline that covers nothing there, or too little for the grid to see, is refused.
+- An open path is closed with a straight line. A number in a path may be up to a billion in size.
+- A misspelled setting is refused. So is a name that's blank or has control characters. Two shapes may have the same name.
+- The whole story is checked before the folder is touched.
+- The old report is removed first and the new one is written last, so a folder with a report has a whole clip.
+- A run refuses a folder that another run is using, and a story file that the clip would replace.
