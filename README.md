@@ -5,7 +5,7 @@ A command that simulates rising smoke and steers it into a series of drawn shape
     stet build -o tmp/smoke
     tmp/smoke examples/voyage.json tmp/voyage
 
-That turns pipe smoke into a ship and then a whale, in about 16 seconds on four cores, and 350 MB of frames. examples/hello.json spells a word. It prints:
+That turns pipe smoke into a ship and then a whale, in about 16 seconds on four cores, and 350 MB of frames. It prints:
 
     386 frames at 24 fps, 16.08 s
 
@@ -20,6 +20,8 @@ That turns pipe smoke into a ship and then a whale, in about 16 seconds on four 
 The folder gets frame-00000.ppm and so on, the report as report.txt, and each frame's likeness in likeness.csv. They replace any earlier clip there. The exit code is 0 if the clip was made, even if a shape never formed, 2 for a bad story or command line, and 1 if the clip couldn't be written.
 
 ## A story
+
+examples/hello.json spells a word, and this is about the least that a story needs:
 
 ```json
 {
@@ -39,13 +41,13 @@ Places are in pixels from the picture's top left corner, and times are in second
 | `width`, `height` | 640, 480 | The picture's size, up to 8192 |
 | `fps` | 24 | Frames a second, a whole number up to 1000 |
 | `grid` | 160 | Cells along the longer side, from 16 to 1024. Try 64 for a quick draft. Twice the cells take four times as long |
-| `seed` | 0 | Another number, up to 65535, gives other drafts in the room |
+| `seed` | 0 | Another number, up to 65535, makes the smoke curl differently |
 
 | Of a shape | Default | Meaning |
 |-|-|-|
 | `name` | required | Its name in the report |
 | `outline` | required | SVG path data, as in a path's `d`. It's filled as SVG fills it, so draw a hole in the other direction |
-| `allowance` | required | The longest that it may take to form. Most shapes need 4 to 9 seconds |
+| `allowance` | required | The longest that it may take to form. Most shapes need 3 to 9 seconds |
 | `threshold` | 75 | The likeness that starts the hold, in whole percent |
 | `hold` | 1.5 | How long it's held |
 | `release` | 1.5 | How long it curls away before the next begins. It may be 0 |
@@ -61,7 +63,7 @@ Proved, whatever likenesses the smoke gives:
 - The list of shapes that never formed has every shape that passed neither before nor during its hold, and no other.
 
 Only tested:
-- Reading stories and outlines, measuring the likeness, and printing the report, with that list in it.
+- Reading stories and outlines, measuring the likeness, naming the frames' files, and printing the report, with that list in it.
 - The simulation: that smoke rises, comes only from the source, and forms the shape that the timeline chose, and that the pictures show it.
 - That the same story makes the same bytes.
 - That an earlier clip is removed and other files aren't, and that two runs never mix their frames.

@@ -1,6 +1,6 @@
 #!/bin/sh
-# The air once went wild on fine grids, and tore the second shape apart. This takes about two
-# minutes. Run it as: PROGRAM=tmp/main slow/fine-grid.sh
+# The air once went wild on fine grids, and tore the second shape apart. This takes about a
+# minute. Run it as: PROGRAM=tmp/main slow/fine-grid.sh
 set -eu
 
 work=$(mktemp -d)

@@ -34,7 +34,11 @@ pub type Take {
   claim if @releasing.size > 0 { @holding.size == @cue.hold }
   claim @holding.size <= @cue.hold and @releasing.size <= @cue.release
 
-pub fn Take.frame_count(self) -> Int { @forming.size + @holding.size + @releasing.size }
+pub fn Take.frame_count(self) -> Int {
+  claim result == @likenesses().size
+
+  @forming.size + @holding.size + @releasing.size
+}
 
 pub spec fn Take.likenesses(self) -> [Percent] { @forming + @holding + @releasing }
 
