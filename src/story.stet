@@ -50,12 +50,32 @@ pub data Story {
 pub data Mistake { message: Text }
 
 // A time is rounded to the nearest frame, but one that isn't zero always gets a frame.
+spec fn is_nearest_frame(frames: Size, seconds: F64, fps: FrameRate) -> Bool {
+  exact = seconds * F64(fps)
+  if seconds == 0.0 { return frames == 0 }
+  if exact < 1.0 { return frames == 1 }
+  (F64(frames) - exact).abs() <= 0.500001
+}
+
 fn to_frames(seconds: SecondsOrZero, fps: FrameRate) -> Size {
+  claim is_nearest_frame(result, seconds, fps)
+
   if seconds == 0.0 { return 0 }
   max((seconds * F64(fps)).round().to_int() else panic("a day's frames fit in an Int"), 1)
 }
 
+// The cue asks for just what the file does.
+spec fn Shape.is_cued_by(self, cue: Cue, fps: FrameRate) -> Bool {
+  cue.name == @name
+    and cue.threshold == @threshold
+    and is_nearest_frame(cue.allowance, @allowance, fps)
+    and is_nearest_frame(cue.hold, @hold, fps)
+    and is_nearest_frame(cue.release, @release, fps)
+}
+
 fn Shape.cue(self, fps: FrameRate) -> Cue {
+  claim @is_cued_by(result, fps)
+
   Cue {
     name: @name,
     threshold: @threshold,
@@ -66,6 +86,8 @@ fn Shape.cue(self, fps: FrameRate) -> Cue {
 }
 
 fn Shape.drawn(self, grid: Layout) -> Outline {
+  claim if succeeds { identical(result, outline.parse(@outline)) }
+
   drawn = outline.parse(@outline) catch e {
     fail Mistake { message: "the outline of {@name}, at character {e.offset + 1}: {e.message}" }
   }
@@ -78,6 +100,19 @@ fn Shape.drawn(self, grid: Layout) -> Outline {
 }
 
 pub fn parse(text: [u8]) -> Story {
+  // The story has each of the file's shapes, in order, with its own times and its own outline.
+  claim if succeeds and json.decode_strict<StoryFile>(text) returns written {
+    result.fps == written.fps
+      and result.cues.size == written.shapes.size
+      and every i, shape in written.shapes { shape.is_cued_by(result.cues[i], written.fps) }
+  }
+
+  claim if succeeds and json.decode_strict<StoryFile>(text) returns written {
+    every i, shape in written.shapes {
+      if shape.drawn(result.layout) returns drawn { identical(result.outlines[i], drawn) }
+    }
+  }
+
   file = json.decode_strict<StoryFile>(text) catch e { fail Mistake { message: "{e}" } }
   if file.shapes.is_empty() { fail Mistake { message: "there are no shapes" } }
   if not (0.0 <= file.source.x <= F64(file.width) and 0.0 <= file.source.y <= F64(file.height)) {

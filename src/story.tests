@@ -20,6 +20,28 @@ test "shapes keep their order, and their times become frames" {
   ]
   expect story.outlines.map(drawn => drawn.loops[0][0].x) == [0.0, 5.0]
   expect (story.layout.width, story.layout.height, story.fps) == (640, 480, 24)
+  expect (story.layout.resolution, story.seed) == (160, 0)
+}
+
+test to_frames {
+  0.99, 24       => 24
+  1.02, 24       => 24
+  1.03, 24       => 25
+  1.25, 2        => 3
+  0.0, 24        => 0
+  1.0e-300, 1    => 1
+  86_400.0, 1000 => 86_400_000
+}
+
+test "every setting reaches the story" {
+  story = parse(`
+    {"width": 90, "height": 70, "fps": 10, "grid": 32, "seed": 7, "source": {"x": 9, "y": 60},
+     "shapes": [{"name": "ship", "outline": "M0 0h40v40z", "threshold": 50,
+                 "allowance": 2.96, "hold": 0.99, "release": 0.47}]}
+    `)
+  expect story.cues == [Cue { name: "ship", threshold: 50, allowance: 30, hold: 10, release: 5 }]
+  expect (story.layout.width, story.layout.height, story.layout.resolution) == (90, 70, 32)
+  expect (story.fps, story.seed, story.source.x, story.source.y) == (10, 7, 9.0, 60.0)
 }
 
 test "a bad outline is reported by its shape's name" {
@@ -30,6 +52,7 @@ test "a bad outline is reported by its shape's name" {
 
 test "a story needs a source in the picture, and a shape" {
   expect mistake("470", each("481", "-1", `"NaN"`)) == "the source is outside the picture"
+  expect mistake(`"x": 9`, each(`"x": 641`, `"x": -1`)) == "the source is outside the picture"
   expect parse(`{"source": {"x": 9, "y": 9}, "shapes": []}`) fails Mistake {
     message: "there are no shapes",
   }
