@@ -116,7 +116,7 @@ fn Pen.arc_to(edit self, arc: Arc, end: Point) {
   // unless the circle has to grow to reach both ends.
   tilt = arc.degrees.to_radians()
   middle = @at.mix(end, 0.5)
-  start = (@at - middle).rotate(direction(-tilt)).over(arc.radii)
+  start = (@at - end).scale(0.5).rotate(direction(-tilt)).over(arc.radii)
   half_chord = start.length()
   radius = max(half_chord, 1.0)
   side = if arc.is_large == arc.is_clockwise { 1.0 } else { -1.0 }

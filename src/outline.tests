@@ -44,6 +44,11 @@ test "an arc may be tilted, too small or flat" {
   expect corners("M0 0A0 5 0 0 1 8 0") == corners("M0 0H8")
 }
 
+test "an arc whose ends are as close as two numbers can be is still finite" {
+  drawn = parse(each("M1e8 0a5 5 0 1 0 1e-8 0", "M20 999999999a5 5 0 0 1 0 1.2e-7"))
+  expect drawn.loops[0].all(point => point.is_finite())
+}
+
 test "a mistake is reported with its place" {
   expect parse("") fails scan.ParseError { message: "expected M to begin the path", .. }
   expect parse("M1 2 L3") fails scan.ParseError { message: "expected a number", offset: 7, .. }
