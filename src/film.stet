@@ -16,8 +16,35 @@ pub fn shoot(tale: Story, folder: Path) -> Timeline {
     }
   }
 
+  // The stage makes each frame that the timeline asks for, with the smoke aimed at that shape.
+  claim before Timeline.record(so_far, _) {
+    last Stage.advance(room, shot) returned _
+      and so_far.next_shot() == shot
+      and identical(room.tale, tale)
+      and room.aim == shot.shape
+  }
+
+  // A frame is saved just after the stage has made it, and shows the smoke that was measured.
+  claim before output.save_frame(_, number, picture) {
+    last Stage.advance(room, shot) returned _
+      and shot.number == number
+      and picture == room.picture()
+  }
+
+  // Each frame has the likeness that was measured for it.
+  claim if succeeds {
+    result.likenesses().size == result.length
+      and Stage.advance.calls.size == result.length
+      and every Stage.advance(_, shot) returned measured {
+        result.likenesses().get(shot.number) == measured
+      }
+  }
+
   var clip = Timeline.new(tale.cues), room = Stage.new(tale)
   while clip.next_shot() is some(shot) {
+    invariant identical(room.tale, tale)
+    invariant if clip.next_shot() is some(next) { next.is_first() or room.aim == next.shape }
+
     likeness = room.advance(shot)
     output.save_frame(folder, shot.number, room.picture())
     clip.record(likeness)

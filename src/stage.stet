@@ -28,13 +28,18 @@ const idle_puff: F32 = 6.0  // density a second, at the middle of the source
 const full_puff: F32 = 32.0
 
 pub type Stage {
-  tale: Story,
+  pub readonly tale: Story,
   air: Air,
   smoke: Smoke,
   guide: Guide,
   in_view: Field,
   steps_taken: Int = 0,
+  pub readonly aim: ProofOnly<Size> = proof_only(0),  // the shape that the guide is for
 }
+  // The guide has that shape's own outline.
+  claim @aim < @tale.outlines.size
+    and identical(@guide.shape, @tale.layout.fill(@tale.outlines[@aim]))
+  claim identical(@in_view, @tale.layout.in_view())
 
 fn guide_for(tale: Story, shape: Size) -> Guide {
   allowance_seconds = F32(tale.cues[shape].allowance) / F32(tale.fps)
@@ -140,7 +145,15 @@ fn Stage.step(edit self, phase: Phase) {
 
 // Runs the simulation for one frame, and returns how much the smoke then looks like its shape.
 pub fn Stage.advance(edit self, shot: Shot) -> Percent {
-  if shot.phase is :forming and shot.frames_in == 0 { @guide = guide_for(@tale, shot.shape) }
+  claim identical(@tale, old @tale)
+  claim @aim == if shot.is_first() { shot.shape } else { old @aim }
+  claim result == likeness.measure(@smoke.coarse(), @guide.shape, @in_view)
+
+  if shot.is_first() {
+    @guide = guide_for(@tale, shot.shape)
+    @aim = proof_only(shot.shape)
+  }
+
   for _ in 0..@steps_per_frame() { @step(shot.phase) }
   likeness.measure(@smoke.coarse(), @guide.shape, @in_view)
 }

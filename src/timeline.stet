@@ -82,6 +82,9 @@ pub fn Take.outcome(self) -> Outcome {
 // and `frames_in` is its place in its phase. All count from 0.
 pub data Shot { number: Size, shape: Size, phase: Phase, frames_in: Size }
 
+// Returns true for a shape's first frame.
+pub fn Shot.is_first(self) -> Bool { @phase is :forming and @frames_in == 0 }
+
 pub type Timeline {
   pub readonly takes: List<Take>,
   pub readonly length: Size = 0,
@@ -96,7 +99,11 @@ pub type Timeline {
     if i > @current { each.frame_count() == 0 }
   }
 
+// The likeness of each frame so far, in the clip's order.
+pub spec fn Timeline.likenesses(self) -> [Percent] { @takes.flat_map(each => each.likenesses()) }
+
 pub fn Timeline.new(cues: [Cue]) -> Timeline {
+  claim result.likenesses() == []
   claim result.length == 0 and result.takes.size == cues.size
   claim every i, cue in cues { result.takes[i].cue == cue }
 
@@ -118,6 +125,8 @@ pub fn Timeline.next_shot(self) -> Shot? {
       and every i in 0..shot.shape { @takes[i].next_phase() is none }
   }
 
+  claim if result is some(shot) { shot.is_first() == (@takes[shot.shape].frame_count() == 0) }
+
   current = try @takes.get(@current)
   phase = current.next_phase() else panic("the current shape isn't over")
   frames_in = match phase {
@@ -132,6 +141,7 @@ pub fn Timeline.next_shot(self) -> Shot? {
 // Records that the next shot has been made, and how well it matched its shape.
 pub fn Timeline.record(edit self, likeness: Percent) {
   require @next_shot() is not none
+  claim @likenesses() == (old self).likenesses() + [likeness]
   claim @length == old @length + 1 and @takes.size == (old @takes).size
   claim every i, each in @takes { each.cue == (old @takes)[i].cue }
 
