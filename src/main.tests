@@ -107,9 +107,27 @@ fn held_frame(shape: Int) -> Int {
   log.lines()[1..].find_where(line => line.contains(",{shape},hold,")) else panic("it was held")
 }
 
-fn is_smoky(frame: Int, x: Int, y: Int) -> Bool {
+// The left, top and side of each of those shapes.
+const three_squares = [(2, 6, 8), (14, 6, 8), (1, 1, 2)]
+
+fn blue_levels(frame: Int) -> List<u8> {
   file = read_file_bytes("clip/frame-{frame.zero_pad(5)}.ppm") else panic("the frame was saved")
-  file["P6\n24 24\n255\n".size + 3 * (24 * y + x) + 2] > 70
+  List.filled_by(24 * 24, pixel => file["P6\n24 24\n255\n".size + 3 * pixel + 2])
+}
+
+fn is_smoky(frame: Int, x: Int, y: Int) -> Bool { blue_levels(frame)[24 * y + x] > 70 }
+
+// Judges a frame from its pixels alone. The room's blue is below 24, and solid smoke's is near 104.
+fn likeness_by_eye(frame: Int, square: (Int, Int, Int)) -> F64 {
+  (left, top, side) = square
+  var inside = 0.0, outside = 0.0
+  for pixel, blue in blue_levels(frame) {
+    smoke = ((F64(blue) - 24.0) / 80.0).clamp(0.0, 1.0)
+    is_inside = left <= pixel % 24 < left + side and top <= pixel / 24 < top + side
+    if is_inside { inside += smoke } else { outside += smoke }
+  }
+
+  100.0 * inside / (F64(side * side) + outside)
 }
 
 test "the saved pictures show the shapes in order, as the report says" with scenarios {
@@ -125,5 +143,13 @@ test "the saved pictures show the shapes in order, as the report says" with scen
     expect left < right
     expect is_smoky(left, 6, 10) and not is_smoky(left, 18, 10)
     expect is_smoky(right, 18, 10) and not is_smoky(right, 6, 10)
+
+    // The lighting makes the eye up to 4 points out. A frame of forming changes far more than that.
+    log = read_file("clip/likeness.csv") else panic("there's a log")
+    for frame, line in log.lines()[1..] {
+      [_, shape, _, likeness] =
+        line.split(',').map(cell => cell.to_int() else 0) else panic("a line has four cells")
+      expect F64(likeness).is_near(likeness_by_eye(frame, three_squares[shape - 1]), 4.0)
+    }
   })
 }
