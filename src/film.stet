@@ -1,5 +1,6 @@
 // Shoots a story: the timeline says what each frame is for, and the stage makes it.
 import ./output
+import ./smoke { Smoke }
 import ./stage { Stage }
 import ./story { Story }
 import ./timeline { Timeline }
@@ -39,6 +40,9 @@ pub fn shoot(tale: Story, folder: Path) -> Timeline {
         result.likenesses().get(shot.number) == measured
       }
   }
+
+  // Smoke is only ever puffed at the story's source.
+  claim before Smoke.puff(_, at, radius, _) { stage.is_at_source(tale, at, radius) }
 
   var clip = Timeline.new(tale.cues), room = Stage.new(tale)
   while clip.next_shot() is some(shot) {

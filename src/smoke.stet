@@ -28,8 +28,25 @@ pub fn Smoke.coarse(self) -> Field { @density.shrunk(detail) }
 
 pub fn Smoke.amount(self) -> F32 { @density.total() / F32(detail * detail) }
 
+// Whether a fine row or column, of `count`, is within the radius of a place. The edge ones stand
+// for all that's beyond them.
+spec fn is_within(line: Int, middle: F32, radius: F32, count: Span) -> Bool {
+  low = (middle - radius + 0.5) * F32(detail) - 0.5
+  high = (middle + radius + 0.5) * F32(detail) - 0.5
+  low.to_int_clamped(0, count - 1) <= line <= high.to_int_clamped(0, count - 1)
+}
+
 // Adds a soft, round puff, which raises the density at its middle by `thickness`.
 pub fn Smoke.puff(edit self, at: Vec2, radius: F32, thickness: F32) {
+  claim @density.width == old @density.width and @density.height == old @density.height
+
+  // It changes nothing outside the square around it.
+  claim every i, cell in @density.cells {
+    identical(cell, (old @density.cells)[i])
+      or is_within(i % @density.width, at.x, radius, @density.width)
+        and is_within(i / @density.width, at.y, radius, @density.height)
+  }
+
   first = to_fine(at - vec2(radius, radius))
   last = to_fine(at + vec2(radius, radius))
   width = @density.width

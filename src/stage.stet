@@ -77,9 +77,17 @@ fn Stage.drafts(self) -> Field {
   })
 }
 
+// A puff may reach 4% of the picture's longer side from the source, or one cell.
+pub spec fn is_at_source(tale: Story, at: Vec2, radius: F32) -> Bool {
+  identical(at, tale.layout.to_grid(tale.source).to_f32())
+    and not (radius > max(0.04 * F32(tale.layout.resolution), 1.0))
+}
+
 // The pipe smolders by itself, and gives larger puffs while the shape needs smoke. Returns the
 // puff's radius, in cells.
 fn Stage.puff(edit self) -> F32 {
+  claim before Smoke.puff(_, at, radius, _) { is_at_source(old @tale, at, radius) }
+
   hunger = @guide.hunger(@smoke.amount())
   breath = 1.0 + 0.8 * (9.0 * @time()).sin()
   rate = idle_puff * (1.0 - 0.8 * @guide.grip) + full_puff * hunger * breath
@@ -148,6 +156,10 @@ pub fn Stage.advance(edit self, shot: Shot) -> Percent {
   claim identical(@tale, old @tale)
   claim @aim == if shot.is_first() { shot.shape } else { old @aim }
   claim result == likeness.measure(@smoke.coarse(), @guide.shape, @in_view)
+
+  // The steering stays on until the release.
+  claim before Guide.loosen(_, _) { shot.phase is :releasing }
+  claim before Guide.tighten(_, _) { shot.phase is not :releasing }
 
   if shot.is_first() {
     @guide = guide_for(@tale, shot.shape)

@@ -35,6 +35,7 @@ pub type Guide {
   imbalance: Field,  // one that also falls toward the overfull parts
   gap: Field,        // the density that's wanted, less what's there
 }
+  claim 0.0 <= @grip <= 1.0
 
 // A short allowance hurries the focus.
 pub fn Guide.new(take shape: Field, length: F32, allowance_seconds: F32) -> Guide {
@@ -77,11 +78,15 @@ fn distances(shape: Field) -> Field {
 }
 
 pub fn Guide.tighten(edit self, seconds: F32) {
+  require seconds >= 0.0
+
   @grip = min(@grip + seconds / seconds_to_grip, 1.0)
   @focus = min(@focus + seconds / @focus_seconds, 1.0)
 }
 
 pub fn Guide.loosen(edit self, seconds: F32) {
+  require seconds >= 0.0
+
   @grip = max(@grip - seconds / seconds_to_let_go, 0.0)
   @focus = max(@focus - seconds / seconds_to_let_go, 0.0)
 }
@@ -112,6 +117,8 @@ pub fn Guide.observe(edit self, density: Field, time: F32) {
 
 // How hard to puff, from 0 to 1, when the room has this much smoke.
 pub fn Guide.hunger(self, amount: F32) -> F32 {
+  claim result.is_nan() or 0.0 <= result <= 1.0
+
   lack = (1.05 * @area - amount) / (@length * @length)
   @grip * shading.saturate(lack / 0.03)
 }
