@@ -51,3 +51,11 @@ test "dispersing softens the smoke, and loses only the share that isn't kept" {
   expect smoke.density.cells.count(cell => cell > 0.0)
     > puffed().density.cells.count(cell => cell > 0.0)
 }
+
+test "no dispersing makes smoke, even at the edges" (x: u8, y: u8, softening: u8) {
+  var smoke = Smoke.new(16, 16)
+  smoke.puff(vec2(F32(x), F32(y)) / 17.0, 1.0, 1.0)
+  amount = smoke.amount()
+  smoke.disperse(F32(softening) / 255.0, Field.of(16, 16, (_, _) => 1.0))
+  expect smoke.amount() <= amount * 1.00001
+}

@@ -74,6 +74,56 @@ test "a shape has no smoke until some has had time to come from the source" {
   }
 }
 
+// Two seconds of steps, which take a hurried guide to its full focus and let it go again.
+fn hurried_phases() -> List<Phase> {
+  List.filled(72, Phase.forming) + List.filled(36, Phase.holding) + List.filled(36, Phase.releasing)
+}
+
+fn hurried_story() -> Story {
+  story.parse(
+    small_file.replace(`"allowance": 4`, `"allowance": 1`).replace(`"grid"`, `"fps": 72, "grid"`)
+  )
+}
+
+test "with the pipe out of the room, no smoke is ever made or painted" {
+  set_time_limit(120s)
+  tale = Story { ..hurried_story(), source: vectors.vec2(-99.0, 22.0) }
+  var stage = Stage.new(tale)
+  empty_room = picture.paint(Smoke.new(32, 32), tale.layout, stage.source())
+  for frames_in, phase in hurried_phases() {
+    expect stage.advance(Shot { number: 0, shape: 0, phase, frames_in }) == 0
+    expect stage.smoke.amount() == 0.0
+    expect stage.picture() == empty_room
+  }
+}
+
+fn has_smoke_beside(density: Field, x: Int, y: Int) -> Bool {
+  [-1, 0, 1].any(across => [-1, 0, 1].any(down => density.nearest(x + across, y + down) > 0.0))
+}
+
+test "after the pipe's puff, a step adds no smoke, and moves none past the next cell" {
+  set_time_limit(120s)
+  var stage = Stage.new(hurried_story())
+
+  // The shape has a wisp from the start, in case smoke could only grow where there's some already.
+  stage.smoke.puff(vec2(17.0, 19.0), 2.0, 0.5)
+  for phase in hurried_phases() {
+    var puffed = copy stage
+    seconds = stage.step_seconds()
+    if phase is :releasing { puffed.guide.loosen(seconds) } else { puffed.guide.tighten(seconds) }
+    _ = puffed.puff()
+    stage.step(phase)
+
+    expect stage.smoke.amount() <= puffed.smoke.amount() * 1.00001
+    (earlier, later) = (puffed.smoke.coarse(), stage.smoke.coarse())
+    for i, cell in later.cells {
+      if cell != 0.0 {
+        expect has_smoke_beside(earlier, i % later.width, i / later.width)
+      }
+    }
+  }
+}
+
 test "the pipe puffs more for a shape, and eases off once there's enough" {
   set_time_limit(120s)
   var stage = small_stage()
