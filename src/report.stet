@@ -19,6 +19,9 @@ pub fn never_formed(takes: [Take]) -> List<Text> {
     any each in takes { each.cue.name == name and not ever_passed(each) }
   }
 
+  // Two shapes may have the same name, and then it's listed once for each that never formed.
+  claim result == takes.filter(each => not ever_passed(each)).map(each => each.cue.name)
+
   takes.filter(each => each.outcome() == :never_formed).map(each => each.cue.name)
 }
 
@@ -66,7 +69,15 @@ fn shape_table(takes: [Take], fps: FrameRate) -> Text {
   ])
 }
 
+// The report's last lines, for these shapes that never formed.
+spec fn verdict(missed: [Text]) -> [u8] {
+  if missed.is_empty() { return "Every shape formed.\n".bytes }
+  missed.flat_map(name => "Never formed: {name}\n".bytes)
+}
+
 pub fn timing(clip: Timeline, fps: FrameRate) -> Text {
+  claim result.bytes.ends_with("\n".bytes + verdict(never_formed(clip.takes)))
+
   var text =
     "{clip.length.with_noun("frame", "frames")} at {fps} fps, {seconds(clip.length, fps)}\n\n"
   text.add("{shape_table(clip.takes, fps)}\n")

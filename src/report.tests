@@ -41,3 +41,42 @@ test "the log has each frame's likeness" {
 
     """
 }
+
+// With so few names, shapes often share one.
+type Name = ship | whale | gull
+type NearThreshold = Int where 78 <= it <= 81
+
+test "the table, the last lines and the log all tell the same story" (
+  names: List<Name>,
+  seen: List<NearThreshold>,
+) {
+  clip = clip_of(names.map(each => each.name), seen.map(likeness => Percent(likeness)))
+  lines = timing(clip, 1).lines()
+  log = likeness_log(clip).lines()[1..].map(line => line.split(',').list())
+  expect lines[0].starts_with("{log.size.with_commas()} frame")
+  for frame, cells in log {
+    expect cells[0] == "{frame}" and cells[3] == "{seen.get(frame) else 0}"
+  }
+
+  var first = 0, missed = List<Text>()
+  for i, shape in names {
+    forming = if (seen.get(first) else 0) >= 80 { 1 } else { 2 }
+    frames = log[first..first + forming + 2]
+    expect frames.all(cells => cells[1] == "{i + 1}")
+    expect frames.map(cells => cells[2]).join(" ") == "forming ".repeat(forming) + "hold release"
+    shown = List.filled_by(forming + 1, frame => Int(seen.get(first + frame) else 0))
+    outcome = match shown.find_where(likeness => likeness >= 80) {
+      none => "never formed"
+      some(frame) => if frame < forming { "formed" } else { "formed late" }
+    }
+
+    expect lines[3 + i].words().list().join(" ")
+      == "{shape.name} {first}.00 s {first} {forming} 1 1 {frames.size} {shown.max() else 0}% 80% {outcome}"
+    if outcome == "never formed" { missed.push("Never formed: {shape.name}") }
+    first += frames.size
+  }
+
+  expect first == log.size
+  expect lines[4 + names.size..].join("\n")
+    == if missed.is_empty() { "Every shape formed." } else { missed.join("\n") }
+}
