@@ -5,7 +5,7 @@ import ./stage { Stage }
 import ./story { Story }
 import ./timeline { Timeline }
 
-pub fn shoot(tale: Story, folder: Path) -> Timeline {
+pub fn shoot(tale: Story, folder: Path) -> Timeline uses files {
   // The frames that are saved are numbered from 0 with no gap, and are as many as the clip is long.
   claim before output.save_frame(_, number, _) { number == output.save_frame.calls.size }
   claim if succeeds { output.save_frame.calls.size == result.length }
@@ -43,6 +43,9 @@ pub fn shoot(tale: Story, folder: Path) -> Timeline {
 
   // Smoke is only ever puffed at the story's source.
   claim before Smoke.puff(_, at, radius, _) { stage.is_at_source(tale, at, radius) }
+
+  // The clip depends on nothing but the story: it reads no file, clock or random number.
+  claim never uses files except [output.save_frame]
 
   var clip = Timeline.new(tale.cues), room = Stage.new(tale)
   while clip.next_shot() is some(shot) {

@@ -17,8 +17,39 @@ Options is cli.Cli { story as "STORY", folder as "FOLDER" }
 
 type Refusal = folder_in_use | story_in_the_way
 
+// Nothing else changes a file.
+claim never uses files except [
+  files.read,
+  io.make_folders,
+  io.lock,
+  output.clear,
+  output.save_frame,
+  output.finish,
+]
+
+// One clip is shot, of the story that was read, and every frame that's saved belongs to it.
+claim before film.shoot(tale, _) {
+  not film.shoot called and last story.parse returned parsed and identical(parsed, tale)
+}
+
+claim never uses output.save_frame except [film.shoot]
+
+// A folder is cleared before it gets any frames, and not afterward.
+claim before output.clear(_) { not film.shoot called }
+claim before output.save_frame(folder, _, _) { output.clear(folder) returned _ }
+
+// The report and the log are saved only once the clip is whole, and are that clip's.
+claim before output.finish(folder, timing, log) {
+  last film.shoot(tale, shot_in) returned clip
+    and shot_in == folder
+    and timing == report.timing(clip, tale.fps)
+    and log == report.likeness_log(clip)
+}
+
 // Returns the report.
 fn make_clip(tale: story.Story, story_file: Path, folder: Path) -> Text {
+  claim if succeeds { output.finish(folder, result, _) returned _ }
+
   io.make_folders(folder)
   _lock = io.lock("{folder}/", 0s) catch io.Error { reason: :busy, .. } {
     fail Refusal.folder_in_use
@@ -34,6 +65,10 @@ fn make_clip(tale: story.Story, story_file: Path, folder: Path) -> Text {
 }
 
 fn main() -> u8 {
+  claim if make_clip called and result == 0 {
+    any make_clip returned timing { io.printed() == timing.bytes }
+  }
+
   options = cli.read<Options>("smoke") catch e { return cli.report(e) }
   text = io.read(options.story.path()) catch e { return io.report(2, "smoke: {e}") }
   tale = story.parse(text) catch e {

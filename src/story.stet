@@ -99,7 +99,7 @@ fn Shape.drawn(self, grid: Layout) -> Outline {
   drawn
 }
 
-pub fn parse(text: [u8]) -> Story {
+pub fn parse(text: [u8]) -> Story uses nothing {
   // The story has each of the file's shapes, in order, with its own times and its own outline.
   claim if succeeds and json.decode_strict<StoryFile>(text) returns written {
     result.fps == written.fps
