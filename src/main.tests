@@ -83,6 +83,43 @@ test "a run that fills the disk leaves no report" with scenarios {
   })
 }
 
+// Every file in the folder, with its contents.
+fn folder_now() -> List<(Text, List<u8>)> {
+  var found = List<(Text, List<u8>)>()
+  scenarios.main_host().edit_disk(
+    disk => for path, bytes in disk.files {
+      if path.contains("clip/") { found.push((path, bytes)) }
+    }
+  )
+
+  found.sorted()
+}
+
+test "whatever fails, a folder with a report has just that report's clip" with scenarios {
+  set_time_limit(120s)
+  with_tool(() => {
+    brief = hurried.replace("0.03", "0.01").replace(`"release": 0.01`, `"release": 0`)
+    write_file("shorter", brief.replace(`"x": 2`, `"x": 9`))
+    expect run_command("shorter clip").exit_code == 0
+    shorter = folder_now()
+    expect run_command("hurried clip").exit_code == 0
+    longer = folder_now()
+    expect shorter.size == 4 + 2 and longer.size == 6 + 2
+
+    exit_code = simulate(() => run_command("shorter clip").exit_code)
+    if exit_code == 0 {
+      scenarios.power_loss()
+      expect folder_now() == shorter
+    } else if read_file("clip/report.txt") is not none {
+      expect folder_now() == shorter or folder_now() == longer
+    }
+
+    // Another run clears up whatever was left.
+    expect run_command("shorter clip").exit_code == 0
+    expect folder_now() == shorter
+  })
+}
+
 test "two runs never mix their frames in one folder" with scenarios {
   with_tool(() => {
     brief = hurried.replace("0.03", "0.01").replace(`"release": 0.01`, `"release": 0`)
