@@ -66,10 +66,11 @@ test "a new clip replaces all of a longer one, and nothing else" with scenarios 
 
 test "the story file is never replaced" with scenarios {
   with_tool(() => {
-    write_file("clip/report.txt", hurried)
-    expect run_command("clip/report.txt clip")
+    path = each("clip/report.txt", "clip/likeness.csv", "clip/frame-00009.ppm")
+    write_file(path, hurried)
+    expect run_command("{path} clip")
       == CommandResult { exit_code: 2, stderr: "smoke: the clip would replace the story file\n" }
-    expect read_file("clip/report.txt") == hurried
+    expect read_file(path) == hurried
   })
 }
 

@@ -50,6 +50,20 @@ test "the frame rate doesn't change how the smoke moves" {
   expect left_alone(small_stage(fps: 6), 3).picture() == left_alone(small_stage(), 12).picture()
 }
 
+test "a second of frames is a second of smoke, at any frame rate" {
+  fps = each(7, 25, 100)
+  expect left_alone(small_stage(fps: fps), fps).time().is_near(1.0, 0.0001)
+}
+
+test "a short allowance hurries the steering of its own shape, and no other's" {
+  tale = story.parse(small_file.replace(`H3z", "allowance": 4`, `H3z", "allowance": 9`))
+  var stage = Stage.new(tale)
+  _ = stage.play(0, :forming, 6)
+  expect stage.guide.focus.is_near(0.25 / (0.7 * 4.0), 0.0001)
+  _ = stage.play(1, :forming, 6)
+  expect stage.guide.focus.is_near(0.25 / 4.0, 0.0001)
+}
+
 test "a seed repeats its smoke, and another seed doesn't" {
   first = left_alone(small_stage(seed: 1), 12).picture()
   expect first == left_alone(small_stage(seed: 1), 12).picture()

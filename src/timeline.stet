@@ -66,7 +66,12 @@ fn Take.record(edit self, likeness: Percent) {
 }
 
 // The best likeness that the smoke reached before it was let go.
-pub fn Take.best(self) -> Percent { max(@forming.max() else 0, @holding.max() else 0) }
+pub fn Take.best(self) -> Percent {
+  claim every likeness in @forming + @holding { likeness <= result }
+  claim result == 0 or (@forming + @holding).has(result)
+
+  max(@forming.max() else 0, @holding.max() else 0)
+}
 
 pub fn Take.outcome(self) -> Outcome {
   claim (result == :formed) == any likeness in @forming { likeness >= @cue.threshold }

@@ -17,4 +17,10 @@ test "$(wc -c < clip/frame-00077.ppm)" -eq $((13 + 64 * 48 * 3))
 "$PROGRAM" story.json again > /dev/null
 diff -r clip again
 
+# So does a machine with another number of cores.
+for cores in 1 3; do
+  STET_CORES=$cores "$PROGRAM" story.json again > /dev/null
+  diff -r clip again
+done
+
 "$PROGRAM" --help | grep -q usage
