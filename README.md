@@ -56,16 +56,23 @@ The likeness is the area that's both smoke and shape, as a share of the area tha
 
 ## What's proved, and what's tested
 
-Proved, whatever likenesses the smoke gives:
-- The timeline gives frames to the shapes in order. A finished clip has every shape, each with its whole hold.
-- The shapes' frame counts add up to the clip's length. That many frames are saved, numbered from 0 with no gap.
-- A hold begins only after a frame that passed the threshold, or when the allowance has run out. Forming never goes on past either.
-- The list of shapes that never formed has every shape that passed neither before nor during its hold, and no other.
+Each of these is proved for every story, and is followed by where its proof stops.
 
-Only tested:
-- Reading stories and outlines, measuring the likeness, naming the frames' files, and printing the report, with that list in it.
-- The simulation: that smoke rises, comes only from the source, and forms the shape that the timeline chose, and that the pictures show it.
-- That the same story makes the same bytes.
+- **Your times.** Each shape in the file keeps its place, name, threshold and outline. Each of its times is rounded to the nearest frame, and one that isn't zero gets at least one. Reading the JSON and the path data is only tested.
+- **The order.** Frames go to the shapes in order, and a finished clip has every shape, each with its whole hold. In each frame, the steering has that shape's outline. That the smoke then forms it is only tested.
+- **The length.** The shapes' frame counts add up to the clip's length. That many frames are saved, numbered from 0 with no gap. Naming their files is only tested.
+- **When a hold begins.** It begins only after a frame that passed the threshold, or when the allowance has run out. Forming never goes on past either.
+- **Each likeness is its own frame's.** It's recorded just as it was measured, from the smoke that the frame is painted from, against that shape's outline. The measure itself, filling an outline and painting are only tested. One test judges a clip's saved pixels, and finds each logged likeness within 4 points.
+- **The shapes that never formed.** The report ends with a line for each shape that passed neither before nor during its hold, or says that every shape formed if there's none. The table above those lines, and the text of likeness.csv, are only tested.
+- **The report is the clip's.** Saving the report and the log begins only after the last frame, and they're made from that clip. If a run makes a clip and exits with 0, it has printed that same report. What's then on the disk is only tested.
+- **Puffs come from the source.** Each is centered there, and its radius is never above 4% of the picture's longer side, or one cell if that's more. It changes no cell beyond the square around it. That nothing else makes smoke, moves it by a leap or paints it in the picture is only tested.
+
+The compiler checks that a clip depends on nothing but its story: no clock, random number, setting or other file.
+
+Also only tested:
+- That smoke rises and curls away, that its density stays finite, and that the pipe puffs more when a shape needs it.
+- That the same story makes the same bytes, on different numbers of cores.
 - That an earlier clip is removed and other files aren't, and that two runs never mix their frames.
+- That after a kill, a power cut or a failing disk, a folder with a report has just that report's clip.
 
-Indexes and sums are checked at run time. slow/fine-grid.sh is a longer test, to run by hand.
+The proofs don't show that a run finishes. Indexes, sums and a few ranges in the simulation are checked at run time, and stop the run if they're wrong. slow/fine-grid.sh is a longer test, to run by hand.

@@ -157,7 +157,7 @@ pub fn Stage.advance(edit self, shot: Shot) -> Percent {
   claim @aim == if shot.is_first() { shot.shape } else { old @aim }
   claim result == likeness.measure(@smoke.coarse(), @guide.shape, @in_view)
 
-  // The steering stays on until the release.
+  // The guide only lets go in a release, and never tightens there.
   claim before Guide.loosen(_, _) { shot.phase is :releasing }
   claim before Guide.tighten(_, _) { shot.phase is not :releasing }
 
