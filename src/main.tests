@@ -191,3 +191,24 @@ test "the saved pictures show the shapes in order, as the report says" with scen
     }
   })
 }
+
+// The second shape is the first with a notch, so the smoke passes for it in its first frame.
+const two_alike = `
+  {"width": 24, "height": 24, "grid": 24, "fps": 12, "source": {"x": 12, "y": 23}, "shapes": [
+    {"name": "bar", "outline": "M3 8h18v5H3z", "allowance": 9, "hold": 1, "release": 0},
+    {"name": "notched", "outline": "M3 8h17v1h1v4H3z", "allowance": 9, "release": 0}
+  ]}
+  `
+
+test "a shape that's much like the last one stays together during its hold" with scenarios {
+  set_time_limit(120s)
+  with_tool(() => {
+    write_file("story", two_alike)
+    expect run_command("story clip").exit_code == 0
+    log = read_file("clip/likeness.csv") else panic("there's a log")
+    expect log.count(",2,forming,") == 1 and log.count(",2,hold,") == 18
+    for line in log.lines().filter(line => line.contains(",2,hold,")) {
+      expect line.cut_last(',').1?.to_int() is some(likeness) and likeness >= 75
+    }
+  })
+}
