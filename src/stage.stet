@@ -161,6 +161,15 @@ pub fn Stage.advance(edit self, shot: Shot) -> Percent {
   claim before Guide.loosen(_, _) { shot.phase is :releasing }
   claim before Guide.tighten(_, _) { shot.phase is not :releasing }
 
+  // However soon a hold begins, all of it is steered at full strength.
+  claim before Stage.forces(room, _, _) {
+    if shot.phase is :holding { room.guide.grip == 1.0 and room.guide.focus == 1.0 }
+  }
+
+  claim before Stage.move_smoke(room) {
+    if shot.phase is :holding { room.guide.grip == 1.0 and room.guide.focus == 1.0 }
+  }
+
   if shot.is_first() {
     @guide = guide_for(@tale, shot.shape)
     @aim = proof_only(shot.shape)

@@ -186,3 +186,18 @@ test "a shape whose parts are far apart fills them all" {
     Stage.new(story.parse(small_file.replace("M12 9h8v8h-8z", "M1 12h6v6H1z M17 3h6v6h-6z")))
   expect stage.play(0, :forming, 216) >= 65
 }
+
+test "a hold keeps its likeness, however soon after the last shape it begins" {
+  set_time_limit(120s)
+  next_outline = each("M12 9h8v8h-8z", "M11 9h8v8h-8z", "M12 9h8v6h-8z")
+  var settled = Stage.new(story.parse(small_file.replace("M3 2h16v4H3z", next_outline)))
+  _ = settled.play(0, :forming, 108)
+  for (release, forming) in [(0, 1), (0, 6), (3, 1), (8, 1)] {
+    var stage = copy settled
+    _ = stage.play(0, :releasing, release)
+    reached = stage.play(1, :forming, forming)
+
+    // The billows alone move a likeness by a few points.
+    for _ in 0..24 { expect stage.play(1, :holding, 1) >= reached - 5 }
+  }
+}
