@@ -18,7 +18,7 @@
 ## Other rules
 - A time is rounded to the nearest frame, but one that isn't zero gets at least a frame.
 - The frame that passes the threshold is the last of the forming, and the hold starts with the next.
-- A hold runs its full time, with the steering on, even if the likeness falls again.
+- A hold runs its full time, with the steering at full strength from its first frame, even if the likeness falls again.
 - A shape's `best` likeness leaves out its release.
 - An allowance below about 6 seconds makes the steering tighten sooner, so it changes how the smoke moves as well as when it's cut off.
 - Only what's inside the picture counts, of both an outline and the smoke. An outline that covers nothing there, or too little for the grid to see, is refused.

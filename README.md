@@ -62,6 +62,7 @@ Each of these is proved for every story, and is followed by where its proof stop
 - **The order.** Frames go to the shapes in order, and a finished clip has every shape, each with its whole hold. In each frame, the steering has that shape's outline. That the smoke then forms it is only tested.
 - **The length.** The shapes' frame counts add up to the clip's length. That many frames are saved, numbered from 0 with no gap. Naming their files is only tested.
 - **When a hold begins.** It begins only after a frame that passed the threshold, or when the allowance has run out. Forming never goes on past either.
+- **A hold is steered at full strength,** however soon it begins. That the smoke then stays in the shape is only tested.
 - **Each likeness is its own frame's.** It's recorded just as it was measured, from the smoke that the frame is painted from, against that shape's outline. The measure itself, filling an outline and painting are only tested. One test judges a clip's saved pixels, and finds each logged likeness within 4 points.
 - **The shapes that never formed.** The report ends with a line for each shape that passed neither before nor during its hold, or says that every shape formed if there's none. The table above those lines, and the text of likeness.csv, are only tested.
 - **The report is the clip's.** Saving the report and the log begins only after the last frame, and they're made from that clip. If a run makes a clip and exits with 0, it has printed that same report. What's then on the disk is only tested.

@@ -139,7 +139,8 @@ fn Stage.move_smoke(edit self) {
 fn Stage.step(edit self, phase: Phase) {
   seconds = @step_seconds()
   match phase {
-    :forming | :holding => @guide.tighten(seconds)
+    :forming => @guide.tighten(seconds)
+    :holding => @guide.hold()
     :releasing => @guide.loosen(seconds)
   }
 
@@ -160,6 +161,7 @@ pub fn Stage.advance(edit self, shot: Shot) -> Percent {
   // The guide only lets go in a release, and never tightens there.
   claim before Guide.loosen(_, _) { shot.phase is :releasing }
   claim before Guide.tighten(_, _) { shot.phase is not :releasing }
+  claim before Guide.hold(_) { shot.phase is :holding }
 
   // However soon a hold begins, all of it is steered at full strength.
   claim before Stage.forces(room, _, _) {

@@ -124,7 +124,12 @@ test "after the pipe's puff, a step adds no smoke, and moves none past the next 
   for phase in hurried_phases() {
     var puffed = copy stage
     seconds = stage.step_seconds()
-    if phase is :releasing { puffed.guide.loosen(seconds) } else { puffed.guide.tighten(seconds) }
+    match phase {
+      :forming => puffed.guide.tighten(seconds)
+      :holding => puffed.guide.hold()
+      :releasing => puffed.guide.loosen(seconds)
+    }
+
     _ = puffed.puff()
     stage.step(phase)
 

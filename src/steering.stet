@@ -84,6 +84,14 @@ pub fn Guide.tighten(edit self, seconds: F32) {
   @focus = min(@focus + seconds / @focus_seconds, 1.0)
 }
 
+// A shape can pass long before the guide has tightened, as when it's much like the last one.
+pub fn Guide.hold(edit self) {
+  claim @grip == 1.0 and @focus == 1.0
+
+  @grip = 1.0
+  @focus = 1.0
+}
+
 pub fn Guide.loosen(edit self, seconds: F32) {
   require seconds >= 0.0
 
