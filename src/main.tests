@@ -1,4 +1,5 @@
 // These tests run the real main on a simulated machine.
+import sim
 import server/scenarios { CommandResult, read_file, read_file_bytes, run_command, write_file }
 
 // Neither shape has time to form.
@@ -85,11 +86,11 @@ test "a run that fills the disk leaves no report" with scenarios {
 }
 
 // Every file in the folder, with its contents.
-fn folder_now() -> List<(Text, List<u8>)> {
+fn folder_now(name: Str = "clip") -> List<(Text, List<u8>)> {
   var found = List<(Text, List<u8>)>()
   scenarios.main_host().edit_disk(
     disk => for path, bytes in disk.files {
-      if path.contains("clip/") { found.push((path, bytes)) }
+      if path.cut_text("{name}/").1 is some(file) { found.push((file, bytes)) }
     }
   )
 
@@ -127,6 +128,29 @@ test "two runs never mix their frames in one folder" with scenarios {
     write_file("first", brief)
     write_file("second", brief.replace(`"x": 2`, `"x": 9`))
     scenarios.check_concurrent("first clip", "second clip", busy: ["another run is using"])
+  })
+}
+
+fn move_folder() {
+  scenarios.main_host().run_function(() => io.rename("clip", "moved"))
+}
+
+test "a run whose folder is moved aside keeps out of the one that takes its name" with scenarios {
+  with_tool(() => {
+    write_file("other", hurried.replace(`"x": 2`, `"x": 9`))
+    expect run_command("other expected").exit_code == 0
+    _ = sim.pause_at_file_operation(
+      30,
+      1m,
+      () => run_command("hurried clip"),
+      _ => {
+        expect has_frame(0) and not has_frame(5)
+        move_folder()
+        expect run_command("other clip").exit_code == 0
+      },
+    )
+
+    expect folder_now() == folder_now("expected")
   })
 }
 
