@@ -27,6 +27,16 @@ claim never uses files except [
   output.finish,
 ]
 
+// Files are only changed through the open folder, since its name may come to mean another.
+claim never uses files except [
+  files.read,
+  io.Folder.open_or_create,
+  io.Folder.lock,
+  io.Folder.remove,
+  io.Folder.save,
+  io.Folder.sync_tree,
+]
+
 // One clip is shot, of the story that was read, and every frame that's saved belongs to it.
 claim before film.shoot(tale, _) {
   not film.shoot called and last story.parse returned parsed and identical(parsed, tale)

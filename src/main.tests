@@ -154,6 +154,39 @@ test "a run whose folder is moved aside keeps out of the one that takes its name
   })
 }
 
+test "whenever its folder is moved, a run leaves its whole clip in one place" with scenarios {
+  set_time_limit(120s)
+  with_tool(() => {
+    brief = hurried.replace("0.03", "0.01").replace(`"release": 0.01`, `"release": 0`)
+    write_file("brief", brief)
+    expect run_command("brief expected").exit_code == 0
+    write_file("clip/frame-00009.ppm", "from an earlier clip")
+
+    operation = each(1..=90)
+    (run, moved) = sim.pause_at_file_operation(
+      operation,
+      1m,
+      () => run_command("brief clip"),
+      _ => {
+        move_folder()
+        write_file("clip/frame-00009.ppm", "from an earlier clip")
+      },
+    )
+
+    if operation == 90 { expect moved is none }  // So no operation was left out.
+    (used, other) = if read_file("moved/report.txt") is none {
+      ("clip", "moved")
+    } else {
+      ("moved", "clip")
+    }
+
+    expect run.exit_code == 0 and folder_now(used) == folder_now("expected")
+    if moved is not none {
+      expect folder_now(other).map(((name, _)) => name) == ["frame-00009.ppm"]
+    }
+  })
+}
+
 // The first shape is on the left and the second is on the right. The third has no time to form.
 const three_shapes = `
   {"width": 24, "height": 24, "grid": 24, "fps": 1, "source": {"x": 12, "y": 23}, "shapes": [
