@@ -1,11 +1,12 @@
 // Shoots a story: the timeline says what each frame is for, and the stage makes it.
+import io
 import ./output
 import ./smoke { Smoke }
 import ./stage { Stage }
 import ./story { Story }
 import ./timeline { Timeline }
 
-pub fn shoot(tale: Story, folder: Path) -> Timeline uses files {
+pub fn shoot(tale: Story, folder: io.Folder) -> Timeline uses files {
   // The frames that are saved are numbered from 0 with no gap, and are as many as the clip is long.
   claim before output.save_frame(_, number, _) { number == output.save_frame.calls.size }
   claim if succeeds { output.save_frame.calls.size == result.length }

@@ -20,8 +20,8 @@ type Refusal = folder_in_use | story_in_the_way
 // Nothing else changes a file.
 claim never uses files except [
   files.read,
-  io.make_folders,
-  io.lock,
+  io.Folder.open_or_create,
+  io.Folder.lock,
   output.clear,
   output.save_frame,
   output.finish,
@@ -57,13 +57,10 @@ claim before output.finish(folder, timing, log) {
 }
 
 // Returns the report.
-fn make_clip(tale: story.Story, story_file: Path, folder: Path) -> Text {
+fn make_clip(tale: story.Story, story_file: Path, folder: io.Folder) -> Text {
   claim if succeeds { output.finish(folder, result, _) returned _ }
 
-  io.make_folders(folder)
-  _lock = io.lock("{folder}/", 0s) catch io.Error { reason: :busy, .. } {
-    fail Refusal.folder_in_use
-  }
+  _lock = folder.lock(0s) catch io.Error { reason: :busy, .. } { fail Refusal.folder_in_use }
 
   if output.would_replace(folder, story_file) { fail Refusal.story_in_the_way }
   output.clear(folder)
@@ -85,7 +82,11 @@ fn main() -> u8 {
     return io.report(2, "smoke: {system.unquoted_line(e.message)}")
   }
 
-  timing = make_clip(tale, options.story.path(), options.folder.path()) catch e {
+  folder = io.Folder.open_or_create(options.folder.path()) catch e {
+    return io.report(1, "smoke: {e}")
+  }
+
+  timing = make_clip(tale, options.story.path(), folder) catch e {
     return match e {
       Refusal(:folder_in_use) => io.report(1, "smoke: another run is using that folder")
       Refusal(:story_in_the_way) => io.report(2, "smoke: the clip would replace the story file")

@@ -1,4 +1,5 @@
 // These tests run the real main on a simulated machine.
+import file_details
 import sim
 import server/scenarios { CommandResult, read_file, read_file_bytes, run_command, write_file }
 
@@ -72,6 +73,19 @@ test "the story file is never replaced" with scenarios {
     expect run_command("{path} clip")
       == CommandResult { exit_code: 2, stderr: "smoke: the clip would replace the story file\n" }
     expect read_file(path) == hurried
+  })
+}
+
+test "a link that has a frame's name is replaced, and what it leads to isn't" with scenarios {
+  with_tool(() => {
+    write_file("mine", "mine")
+    write_file("clip/mine", "mine")
+    targets: List<Path> = ["../mine", "mine", "nowhere", "frame-00001.ppm"]
+    target = targets[each(0..targets.size)]
+    scenarios.main_host()
+      .run_function(() => file_details.make_symlink(target, "clip/frame-00001.ppm"))
+    expect run_command("hurried clip") == CommandResult { stdout: hurried_report }
+    expect has_frame(1) and read_file("mine") == "mine" and read_file("clip/mine") == "mine"
   })
 }
 

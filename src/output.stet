@@ -16,27 +16,30 @@ fn is_clip_file(name: Str) -> Bool {
 }
 
 // Returns true if `path` is one of the files that `clear` would remove.
-pub fn would_replace(folder: Path, path: Path) -> Bool {
-  io.list_names(folder).any(name => is_clip_file(name) and io.is_same_file("{folder}/{name}", path))
+pub fn would_replace(folder: io.Folder, path: Path) -> Bool {
+  wanted = io.stat(path) else return false
+  folder.list_names().any(name => {
+    is_clip_file(name) and folder.stat(name) is some(found) and found.is_same_file(wanted)
+  })
 }
 
 // Removes an earlier clip, whose last frames would otherwise be left on the end of a shorter one.
 // Its report goes first, so that it's never found beside frames that it doesn't describe.
-pub fn clear(folder: Path) {
-  io.remove("{folder}/{report_name}")
-  for name in io.list_names(folder) {
-    if is_clip_file(name) { io.remove("{folder}/{name}", durable: false) }
+pub fn clear(folder: io.Folder) {
+  folder.remove(report_name)
+  for name in folder.list_names() {
+    if is_clip_file(name) { folder.remove(name, durable: false) }
   }
 }
 
 // Frames are synced all together, by `finish`.
-pub fn save_frame(folder: Path, number: Size, picture: [u8]) {
-  io.save("{folder}/{frame_name(number)}", picture, durable: false)
+pub fn save_frame(folder: io.Folder, number: Size, picture: [u8]) {
+  folder.save(frame_name(number), picture, durable: false)
 }
 
 // The report comes last, so a folder that has one has a whole clip.
-pub fn finish(folder: Path, report: Str, log: Str) {
-  io.save("{folder}/{log_name}", log, durable: false)
-  io.sync_tree(folder)
-  io.save("{folder}/{report_name}", report)
+pub fn finish(folder: io.Folder, report: Str, log: Str) {
+  folder.save(log_name, log, durable: false)
+  folder.sync_tree()
+  folder.save(report_name, report)
 }
