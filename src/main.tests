@@ -66,6 +66,15 @@ test "a new clip replaces all of a longer one, and nothing else" with scenarios 
   })
 }
 
+test "a new clip removes the frame that an interrupted run was saving" with scenarios {
+  with_tool(() => {
+    unfinished = "clip/.frame-00008.ppm.38af83c838cfdcde.saving~"
+    write_file(unfinished, "P6\n")
+    expect run_command("hurried clip").exit_code == 0
+    expect read_file(unfinished) is none
+  })
+}
+
 test "the story file is never replaced" with scenarios {
   with_tool(() => {
     path = each("clip/report.txt", "clip/likeness.csv", "clip/frame-00009.ppm")
