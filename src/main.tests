@@ -145,6 +145,26 @@ test "whatever fails, a folder with a report has just that report's clip" with s
   })
 }
 
+test "wherever a run is killed, a shorter clip leaves nothing of it" with scenarios {
+  set_time_limit(120s)
+  with_tool(() => {
+    brief = hurried.replace("0.03", "0.01").replace(`"release": 0.01`, `"release": 0`)
+    write_file("shorter", brief)
+    expect run_command("shorter expected").exit_code == 0
+
+    operation = each(1..=120)
+    (_, killed) = sim.pause_at_file_operation(
+      operation,
+      1m,
+      () => run_command("hurried clip"),
+      caller => sim.kill(caller),
+    )
+    if operation == 120 { expect killed is none }  // So no operation was left out.
+    expect run_command("shorter clip").exit_code == 0
+    expect folder_now().map(((name, _)) => name) == folder_now("expected").map(((name, _)) => name)
+  })
+}
+
 test "two runs never mix their frames in one folder" with scenarios {
   with_tool(() => {
     brief = hurried.replace("0.03", "0.01").replace(`"release": 0.01`, `"release": 0`)
