@@ -25,6 +25,7 @@
 - An open path is closed with a straight line. A number in a path may be up to a billion in size.
 - A misspelled setting is refused. So is a name that's blank or has control characters. Two shapes may have the same name.
 - The whole story is checked before the folder is touched.
+- A frame that an interrupted run left half saved is removed with the earlier clip.
 - The old report is removed first and the new one is written last, so a folder with a report has a whole clip.
 - A run keeps to the folder that it opened, even if that's moved or renamed.
 - A link that has the name of a clip's file is replaced, and what it leads to isn't touched.

@@ -1,4 +1,5 @@
 // The files of a clip, in the folder that the animator named.
+import file_trees
 import io
 
 const report_name = "report.txt"
@@ -11,8 +12,14 @@ fn is_frame_name(name: Str) -> Bool {
   digits.to_int() is some(number) and number >= 0 and name == frame_name(number)
 }
 
+// A save that's interrupted leaves a hidden file, such as .frame-00008.ppm.38af83c838cfdcde.saving~
+fn is_unfinished_frame(name: Str) -> Bool {
+  file_trees.is_unfinished(name)
+    and is_frame_name("{name.trim_prefix(".").cut_text(".ppm.").0}.ppm")
+}
+
 fn is_clip_file(name: Str) -> Bool {
-  name == report_name or name == log_name or is_frame_name(name)
+  name == report_name or name == log_name or is_frame_name(name) or is_unfinished_frame(name)
 }
 
 // Returns true if `path` is one of the files that `clear` would remove.

@@ -15,3 +15,9 @@ test "a name that no clip has is left alone" {
     each("frame-000007.ppm", "frame--0007.ppm", "frame-+0007.ppm", "frame-.ppm", "report.txt.bak")
   )
 }
+
+test "a hidden file is left alone unless it's an unfinished frame" {
+  expect not is_clip_file(
+    each(".frame-00007.ppm", ".frame-00007.ppm.swp", ".notes.txt.38af83c838cfdcde.saving~")
+  )
+}
