@@ -66,7 +66,7 @@ Each of these is proved for every story, and is followed by where its proof stop
 - **Each likeness is its own frame's.** It's recorded just as it was measured, from the smoke that the frame is painted from, against that shape's outline. The measure itself, filling an outline and painting are only tested. One test judges a clip's saved pixels, and finds each logged likeness within 4 points.
 - **The shapes that never formed.** The report ends with a line for each shape that passed neither before nor during its hold, or says that every shape formed if there's none. The table above those lines, and the text of likeness.csv, are only tested.
 - **The report is the clip's.** Saving the report and the log begins only after the last frame, and they're made from that clip. If a run makes a clip and exits with 0, it has printed that same report. What's then on the disk is only tested.
-- **Puffs come from the source.** Each is centered there, and its radius is never above 4% of the picture's longer side, or one cell if that's more. It changes no cell beyond the square around it. That nothing else makes smoke, moves it by a leap or paints it in the picture is only tested.
+- **Puffs come from the source.** Each is centered there, and its radius is never above 4% of the picture's longer side, or one cell if that's more. It changes no cell beyond the square around it. Finding the source's place on the grid is only tested, and so is that nothing else makes smoke, moves it by a leap or paints it in the picture.
 
 The compiler checks that a clip depends on nothing but its story: no clock, random number, setting or other file.
 

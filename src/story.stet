@@ -113,6 +113,14 @@ pub fn parse(text: [u8]) -> Story uses nothing {
     }
   }
 
+  // Its source and its picture are the file's too.
+  claim if succeeds and json.decode_strict<StoryFile>(text) returns written {
+    identical(result.source.x, written.source.x)
+      and identical(result.source.y, written.source.y)
+      and result.layout.width == written.width
+      and result.layout.height == written.height
+  }
+
   file = json.decode_strict<StoryFile>(text) catch e { fail Mistake { message: "{e}" } }
   if file.shapes.is_empty() { fail Mistake { message: "there are no shapes" } }
   if not (0.0 <= file.source.x <= F64(file.width) and 0.0 <= file.source.y <= F64(file.height)) {
