@@ -5,6 +5,9 @@
 - **Is there one source, or one for each shape?** One for the story, since it's one pipe.
 - **Does a likeness that equals the threshold pass it?** Yes. It's rounded down to a whole percent first, so nothing below the threshold passes.
 - **Has a shape formed if it only passes during its hold, after its allowance ran out?** The audience does see it, so the report calls it "formed late", and keeps "never formed" for a shape that passed neither before nor during its hold.
+- **Has a shape formed if one of its parts is missing?** Yes, since the likeness goes by area. A small part far from the rest may never get smoke, and what's outside the picture isn't counted. The alternative is that each part has to pass.
+- **Is one passing frame enough?** Yes. So smoke that's still moving from a release of about half a second can pass for a similar shape, and then overshoot it during the hold, by up to 18 points in trials. The alternative is to wait until it has passed for several frames.
+- **Whose are the files that have a clip's names?** An earlier clip's. So a report.txt or a frame-00500.ppm from elsewhere is replaced or removed without warning. The alternative is to mark the command's own folders, and refuse others that have such files.
 
 ## Rules that must always hold
 1. My shapes appear in the order that I gave, and none is skipped.

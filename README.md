@@ -17,7 +17,7 @@ That turns pipe smoke into a ship and then a whale, in about 16 seconds on four 
 
 `first` is the number of the shape's first frame, and the next four columns count frames. A shape that never formed also gets a line such as `Never formed: whale`.
 
-The folder gets frame-00000.ppm and so on, the report as report.txt, and each frame's likeness in likeness.csv. They replace any earlier clip there. The exit code is 0 if the clip was made, even if a shape never formed, 2 for a bad story or command line, and 1 if the clip couldn't be written.
+The folder gets frame-00000.ppm and so on, the report as report.txt, and each frame's likeness in likeness.csv. They replace any earlier clip there, and any other file that has such a name. The exit code is 0 if the clip was made, even if a shape never formed, 2 for a bad story or command line, and 1 if the clip couldn't be written.
 
 ## A story
 
@@ -52,7 +52,7 @@ Places are in pixels from the picture's top left corner, and times are in second
 | `hold` | 1.5 | How long it's held |
 | `release` | 1.5 | How long it curls away before the next begins. It may be 0 |
 
-The likeness is the area that's both smoke and shape, as a share of the area that's either. Gaps and stray smoke both lower it, the pipe's own plume included, so it seldom gets past 90%. Strokes should be at least three cells wide.
+The likeness is the area that's both smoke and shape, as a share of the area that's either. Gaps and stray smoke both lower it, the pipe's own plume included, so it seldom gets past 90%. Strokes should be at least three cells wide. A shape can pass without its small parts, and one that's far from the rest may never get any smoke, so look at the held frames.
 
 ## What's proved, and what's tested
 
@@ -73,7 +73,7 @@ The compiler checks that a clip depends on nothing but its story: no clock, rand
 Also only tested:
 - That smoke rises and curls away, that its density stays finite, and that the pipe puffs more when a shape needs it.
 - That the same story makes the same bytes, on different numbers of cores.
-- That an earlier clip is removed and other files aren't, and that two runs never mix their frames.
+- That an earlier clip is removed and other files aren't, and that two runs never mix their frames, even if the folder is moved.
 - That after a kill, a power cut or a failing disk, a folder with a report has just that report's clip.
 
 The proofs don't show that a run finishes. Indexes, sums and a few ranges in the simulation are checked at run time, and stop the run if they're wrong. slow/fine-grid.sh is a longer test, to run by hand.
