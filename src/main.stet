@@ -72,7 +72,7 @@ fn make_clip(tale: story.Story, story_file: Path, folder: io.Folder) -> Text {
 }
 
 fn main() -> u8 {
-  claim if make_clip called and result == 0 {
+  claim if (io.Folder.open_or_create called or make_clip called) and result == 0 {
     any make_clip returned timing { io.printed() == timing.bytes }
   }
 
