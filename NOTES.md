@@ -1,13 +1,7 @@
 # Notes
 
 ## Open questions about the spec
-- **Is the clip's length given, or found?** The spec lists no length among the inputs, so it's found: a shape that forms early makes the clip shorter.
-- **Is there one source, or one for each shape?** One for the story, since it's one pipe.
-- **Does a likeness that equals the threshold pass it?** Yes. It's rounded down to a whole percent first, so nothing below the threshold passes.
-- **Has a shape formed if it only passes during its hold, after its allowance ran out?** The audience does see it, so the report calls it "formed late", and keeps "never formed" for a shape that passed neither before nor during its hold.
 - **Has a shape formed if one of its parts is missing?** Yes, since the likeness goes by area. A small part far from the rest may never get smoke, and what's outside the picture isn't counted. The alternative is that each part has to pass.
-- **Is one passing frame enough?** Yes. So smoke that's still moving from a release of about half a second can pass for a similar shape, and then overshoot it during the hold, by up to 18 points in trials. The alternative is to wait until it has passed for several frames.
-- **Whose are the files that have a clip's names?** An earlier clip's. So a report.txt or a frame-00500.ppm from elsewhere is replaced or removed without warning. The alternative is to mark the command's own folders, and refuse others that have such files.
 
 ## Rules that must always hold
 1. My shapes appear in the order that I gave, and none is skipped.
@@ -19,6 +13,11 @@
 7. The same story always makes the same clip.
 
 ## Other rules
+- The clip's length is found, and not given, so a shape that forms early makes it shorter.
+- A story has one source, for all its shapes.
+- A likeness that equals the threshold passes. It's rounded down to a whole percent first.
+- One passing frame is enough, even if the smoke is only moving through the shape.
+- A shape that first passes during its hold is "formed late". One that passes neither before nor during its hold is "never formed".
 - A time is rounded to the nearest frame, but one that isn't zero gets at least a frame.
 - The frame that passes the threshold is the last of the forming, and the hold starts with the next.
 - A hold runs its full time, with the steering at full strength from its first frame, even if the likeness falls again.
@@ -28,6 +27,7 @@
 - An open path is closed with a straight line. A number in a path may be up to a billion in size.
 - A misspelled setting is refused. So is a name that's blank or has control characters. Two shapes may have the same name.
 - The whole story is checked before the folder is touched.
+- Files with a clip's names are an earlier clip's, and are replaced or removed without warning.
 - A frame that an interrupted run left half saved is removed with the earlier clip.
 - The old report is removed first and the new one is written last, so a folder with a report has a whole clip.
 - A run keeps to the folder that it opened, even if that's moved or renamed.
