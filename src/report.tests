@@ -28,6 +28,21 @@ test "the report says so if every shape formed" {
   expect timing(clip_of(["ship"], [80]), 24).ends_with("  formed\n\nEvery shape formed.\n")
 }
 
+test "the first line writes the clip's length as the table does, with no comma" {
+  cue = Cue { name: "far", threshold: 1, allowance: 1, hold: 1, release: 1198 }
+  var clip = Timeline.new([cue])
+  while clip.next_shot() is not none { clip.record(0) }
+  expect timing(clip, 1000) == """
+    1200 frames at 1000 fps, 1.20 s
+
+    shape  starts  first  forming  hold  release  frames  best  needed  outcome
+    far    0.00 s      0        1     1     1198    1200    0%      1%  never formed
+
+    Never formed: far
+
+    """
+}
+
 test "the log has each frame's likeness" {
   expect likeness_log(clip_of(["ship", "whale"], [85, 90, 30, 10, 80, 70, 9])) == """
     frame,shape,phase,likeness
@@ -53,7 +68,7 @@ test "the table, the last lines and the log all tell the same story" (
   clip = clip_of(names.map(each => each.name), seen.map(likeness => Percent(likeness)))
   lines = timing(clip, 1).lines()
   log = likeness_log(clip).lines()[1..].map(line => line.split(',').list())
-  expect lines[0].starts_with("{log.size.with_commas()} frame")
+  expect lines[0].starts_with("{log.size} frame")
   for frame, cells in log {
     expect cells[0] == "{frame}" and cells[3] == "{seen.get(frame) else 0}"
   }
