@@ -312,3 +312,20 @@ test "a shape that's much like the last one stays together during its hold" with
     }
   })
 }
+
+// The source is in the large square, and smoke has no time to reach the small one.
+const out_of_reach = `
+  {"width": 32, "height": 32, "grid": 32, "source": {"x": 5, "y": 27}, "shapes": [
+    {"name": "squares", "outline": "M2 24h6v6H2z M27 2h3v3h-3z",
+     "allowance": 0.25, "hold": 0.25, "release": 0, "threshold": 1}
+  ]}
+  `
+
+test "a shape with a part that stays empty never forms" with scenarios {
+  with_tool(() => {
+    write_file("story", out_of_reach)
+    expect run_command("story clip").stdout.ends_with("\n\nNever formed: squares\n")
+    log = read_file("clip/likeness.csv") else panic("there's a log")
+    expect log.lines()[1..].map(line => line.ends_with(",0")) == List.filled(12, true)
+  })
+}

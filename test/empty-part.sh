@@ -1,0 +1,75 @@
+#!/bin/sh
+# Runs shapes that have one part or several, for too short a time to reach a far one. Any smoke at
+# all passes their threshold, unless a part has none.
+set -eu
+
+# Takes a name, an outline and a release.
+shape() {
+  printf '{"name": "%s", "outline": "%s", "release": %s,' "$1" "$2" "$3"
+  printf ' "allowance": 0.25, "hold": 0.25, "threshold": 1}'
+}
+
+# Takes the shapes, and compares their report with standard input.
+expect_report() {
+  printf '{"source": {"x": 100, "y": 400}, "shapes": [%s]}' "$1" > story.json
+  "$PROGRAM" story.json clip > report
+  diff - report
+}
+
+expect_report "$(shape 'two squares' 'M60 340h80v80h-80z M560 40h40v40h-40z' 0)" <<'END'
+12 frames at 24 fps, 0.50 s
+
+shape        starts  first  forming  hold  release  frames  best  needed  outcome
+two squares  0.00 s      0        6     6        0      12    0%      1%  never formed
+
+Never formed: two squares
+END
+
+ring='M90 40h500v370h-500z M110 60v330h460v-330z'
+expect_report "$(shape 'ring and dot' "$ring M480 100h40v40h-40z" 0)" <<'END'
+12 frames at 24 fps, 0.50 s
+
+shape         starts  first  forming  hold  release  frames  best  needed  outcome
+ring and dot  0.00 s      0        6     6        0      12    0%      1%  never formed
+
+Never formed: ring and dot
+END
+
+expect_report "$(shape 'cut in two' 'M80 360h40v160h440v-160h40v200h-520z' 0)" <<'END'
+12 frames at 24 fps, 0.50 s
+
+shape       starts  first  forming  hold  release  frames  best  needed  outcome
+cut in two  0.00 s      0        6     6        0      12    0%      1%  never formed
+
+Never formed: cut in two
+END
+
+expect_report "$(shape 'one outside' 'M60 340h80v80h-80z M700 40h40v40h-40z' 0)" <<'END'
+7 frames at 24 fps, 0.29 s
+
+shape        starts  first  forming  hold  release  frames  best  needed  outcome
+one outside  0.00 s      0        1     6        0       7   24%      1%  formed
+
+Every shape formed.
+END
+
+expect_report \
+  "$(shape 'joined' 'M60 340h80v80h-80z M130 380h440v12h-440z M560 340h40v80h-40z' 0)" <<'END'
+8 frames at 24 fps, 0.33 s
+
+shape   starts  first  forming  hold  release  frames  best  needed  outcome
+joined  0.00 s      0        2     6        0       8   27%      1%  formed
+
+Every shape formed.
+END
+
+expect_report "$(shape 'square' 'M60 340h80v80h-80z' 0),
+  $(shape 'with a dot' 'M60 340h80v80h-80z M560 40h16v16h-16z' 0.25)" <<'END'
+25 frames at 24 fps, 1.04 s
+
+shape       starts  first  forming  hold  release  frames  best  needed  outcome
+square      0.00 s      0        1     6        0       7   24%      1%  formed
+with a dot  0.29 s      7        6     6        6      18    0%      1%  never formed
+
+Never formed: with a dot
+END
