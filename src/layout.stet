@@ -16,6 +16,9 @@ const side_step = 16
 
 const samples_per_side = 4
 
+// Edges that are closer than this, in cells, lie on each other but for rounding.
+const least_width = 1.0e-6
+
 pub type Layout {
   pub readonly width: Pixels,
   pub readonly height: Pixels,
@@ -91,5 +94,49 @@ pub fn Layout.in_view(self) -> Field {
     loops: [[vec2(0.0, 0.0), vec2(right, 0.0), vec2(right, bottom), vec2(0.0, bottom)]],
   })
 }
+
+// Returns the cells that any of the filled outline is in, inside the picture. Unlike `fill`, it
+// sees a stroke that's thin enough to run between the samples, since that still crosses their rows
+// or their columns.
+pub fn Layout.touched(self, drawn: Outline) -> Set<(Int, Int)> {
+  loops = drawn.loops.map(points => points.map(point => @to_grid(point)))
+  top_left = @to_grid(vec2(0.0, 0.0))
+  low_right = @to_grid(vec2(F64(@width), F64(@height)))
+  var cells = touched_along_rows(loops, top_left, low_right, @rows)
+
+  mirrored = loops.map(points => points.map(mirror))
+  for (y, x) in touched_along_rows(mirrored, mirror(top_left), mirror(low_right), @columns) {
+    cells.add((x, y))
+  }
+
+  cells
+}
+
+fn mirror(point: Point) -> Point { vec2(point.y, point.x) }
+
+fn touched_along_rows(
+  loops: [List<Point>],
+  top_left: Point,
+  low_right: Point,
+  rows: Span,
+) -> Set<(Int, Int)> {
+  var cells = Set<(Int, Int)>()
+  for line in 0..rows * samples_per_side {
+    y = sample_position(line)
+    if not (top_left.y <= y < low_right.y) { continue }
+    edges = crossings(loops, y)
+    var winding = 0
+    for i in 1..edges.size {
+      winding += edges[i - 1].1
+      (from, to) = (max(edges[i - 1].0, top_left.x), min(edges[i].0, low_right.x))
+      if winding == 0 or to - from < least_width { continue }
+      for x in cell_at(from)..=cell_at(to) { cells.add((x, line / samples_per_side)) }
+    }
+  }
+
+  cells
+}
+
+fn cell_at(position: F64) -> Int { position.round().to_int() else panic("it's in the picture") }
 
 fn sample_position(index: Int) -> F64 { (F64(index) + 0.5) / F64(samples_per_side) - 0.5 }
