@@ -42,6 +42,11 @@ pub fn shoot(tale: Story, folder: io.Folder) -> Timeline uses files {
       }
   }
 
+  // No frame's likeness is above the fullness of any part of its shape, apart from specks.
+  claim every Stage.advance(room, shot) returned measured {
+    room.fills_each_part(shot.shape, measured)
+  }
+
   // Smoke is only ever puffed at the story's source.
   claim before Smoke.puff(_, at, radius, _) { stage.is_at_source(tale, at, radius) }
 

@@ -1,5 +1,6 @@
 // Measures how much the smoke looks like a shape.
 import ./field { Field }
+import ./parts { Part }
 import ./timeline { Percent }
 
 // Smoke this dense reads as solid. More doesn't make up for a gap somewhere else.
@@ -13,11 +14,27 @@ pub fn measure(density: Field, shape: Field, in_view: Field) -> Percent {
 
   var both = 0.0, either = 0.0
   for i, wanted in shape.cells {
-    seen = min(density.cells[i] / solid_density, 1.0) * in_view.cells[i]
+    seen = smoke_seen(density, in_view, i)
     both += min(seen, wanted)
     either += max(seen, wanted)
   }
 
-  if either == 0.0 { return 0 }
-  (100.0 * both / either).floor().to_int(0, 100) else panic("densities are finite and not negative")
+  percent(both, either)
+}
+
+// Returns the share of the part's own area that's smoke, rounded down.
+pub fn fullness(density: Field, shape: Field, in_view: Field, part: Part) -> Percent {
+  var both = 0.0
+  for i in part.cells { both += min(smoke_seen(density, in_view, i), shape.cells[i]) }
+  percent(both, part.area)
+}
+
+// How much of a cell reads as smoke, from 0 to 1.
+inline fn smoke_seen(density: Field, in_view: Field, cell: Size) -> F32 {
+  min(density.cells[cell] / solid_density, 1.0) * in_view.cells[cell]
+}
+
+fn percent(area: F64, whole: F64) -> Percent {
+  if whole == 0.0 { return 0 }
+  (100.0 * area / whole).floor().to_int(0, 100) else panic("densities are finite and not negative")
 }

@@ -28,3 +28,13 @@ test "it rounds down" { expect in_full_view(band(0, 2, 1.0), band(0, 3, 1.0)) ==
 test "smoke outside the picture doesn't count" {
   expect measure(band(0, 6, 1.0), band(2, 6, 1.0), band(2, 8, 1.0)) == 100
 }
+
+test "a part's fullness goes by its own area, and not by the smoke around it" {
+  shape = Field.of(10, 2, (x, _) => if x == 2 { 0.5 } else if x >= 3 { 1.0 } else { 0.0 })
+  part = Part { cells: [2, 3, 12, 13], area: 3.0 }
+  in_view = band(0, 10, 1.0)
+  expect fullness(band(0, 10, 9.0), shape, in_view, part) == 100
+  expect fullness(band(3, 10, 9.0), shape, in_view, part) == 66
+  expect fullness(band(0, 10, 0.125), shape, in_view, part) == 33
+  expect fullness(band(4, 10, 9.0), shape, in_view, part) == 0
+}

@@ -7,6 +7,7 @@ import ./air { Air }
 import ./field { Field }
 import ./flow { Flow, gradient }
 import ./likeness
+import ./parts
 import ./picture
 import ./smoke { Smoke }
 import ./steering { Guide }
@@ -150,6 +151,17 @@ fn Stage.step(edit self, phase: Phase) {
   @air.step(seconds, @forces(density, puff_radius), drag)
   @move_smoke()
   @steps_taken += 1
+}
+
+// Whether each part of that shape that has an area of nine cells is at least this full of smoke.
+pub spec fn Stage.fills_each_part(self, shape: Size, least: Percent) -> Bool {
+  grid = @tale.layout
+  shape < @tale.outlines.size and every part in parts.find(grid, @tale.outlines[shape]) {
+    filled = grid.fill(@tale.outlines[shape])
+    if part.area >= 9.0 {
+      likeness.fullness(@smoke.coarse(), filled, grid.in_view(), part) >= least
+    }
+  }
 }
 
 // Runs the simulation for one frame, and returns how much the smoke then looks like its shape.

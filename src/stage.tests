@@ -206,3 +206,45 @@ test "a hold keeps its likeness, however soon after the last shape it begins" {
     for _ in 0..24 { expect stage.play(1, :holding, 1) >= reached - 5 }
   }
 }
+
+// A box in one quarter of the small picture, and the smoke that's put over it.
+type BoxSide = Int where 1 <= it <= 9
+data Quarter { width: BoxSide, height: BoxSide, smoke: u8 }
+
+test "the likeness is the lowest of the overlap and each large part's fullness" (
+  quarters: [Quarter; 4],
+) {
+  set_time_limit(120s)
+  corners = [(0, 0), (12, 0), (0, 12), (12, 12)]
+  var path = ""
+  for i, (left, top) in corners {
+    path.add("M{left} {top}h{quarters[i].width}v{quarters[i].height}H{left}z")
+  }
+
+  var stage = Stage.new(Story { ..hurried_story(), outlines: List.filled(2, outline.parse(path)) })
+  for i, (left, top) in corners {
+    stage.smoke.puff(vec2(F32(left + 6), F32(top + 6)), 6.0, F32(quarters[i].smoke) / 64.0)
+  }
+
+  measured = stage.play(0, :forming, 1)
+
+  // The picture starts at cell (4, 4), and a density of a half is solid.
+  density = stage.smoke.coarse()
+  var inside = [0.0; 4], outside = 0.0
+  for y in 0..24 {
+    for x in 0..24 {
+      seen = F64(min(2.0 * density.at(x + 4, y + 4), 1.0))
+      i = x / 12 + 2 * (y / 12)
+      is_inside = x % 12 < quarters[i].width and y % 12 < quarters[i].height
+      if is_inside { inside[i] += seen } else { outside += seen }
+    }
+  }
+
+  areas = quarters.map(box => F64(box.width * box.height))
+  var lowest = inside.sum() / (areas.sum() + outside)
+  for i, area in areas {
+    if area >= 9.0 { lowest = min(lowest, inside[i] / area) }
+  }
+
+  expect F64(measured) == (100.0 * lowest + 1.0e-9).floor()
+}
