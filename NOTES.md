@@ -1,8 +1,5 @@
 # Notes
 
-## Open questions about the spec
-- **Has a shape formed if one of its parts is missing?** Yes, since the likeness goes by area. A small part far from the rest may never get smoke, and what's outside the picture isn't counted. The alternative is that each part has to pass.
-
 ## Rules that must always hold
 1. My shapes appear in the order that I gave, and none is skipped.
 2. The shapes' frame counts add up to the clip's length, and the folder has just those frames.
@@ -11,6 +8,7 @@
 5. The report names every shape that never formed, and accuses no other.
 6. Smoke comes only from the source. It's carried into a shape, and never painted there.
 7. The same story always makes the same clip.
+8. A shape is only called formed, or formed late, if in one frame before its release every part that's large enough was as full as its threshold.
 
 ## Other rules
 - The clip's length is found, and not given, so a shape that forms early makes it shorter.
@@ -24,6 +22,8 @@
 - A shape's `best` likeness leaves out its release.
 - An allowance below about 6 seconds makes the steering tighten sooner, so it changes how the smoke moves as well as when it's cut off.
 - Only what's inside the picture counts, of both an outline and the smoke. An outline that covers nothing there, or too little for the grid to see, is refused.
+- A stroke joins two pieces into one part however thin it is, but a line that encloses nothing doesn't.
+- A part's area is measured at 16 points in each cell, so one that's very near nine cells may fall on either side.
 - An open path is closed with a straight line. A number in a path may be up to a billion in size.
 - A misspelled setting is refused. So is a name that's blank or has control characters. Two shapes may have the same name.
 - The whole story is checked before the folder is touched.

@@ -6,10 +6,32 @@ import ./timeline { Percent }
 // Smoke this dense reads as solid. More doesn't make up for a gap somewhere else.
 const solid_density: F32 = 0.5
 
+// Returns the lower of the overlap and the fullness of the emptiest part, leaving out specks.
+pub fn measure(density: Field, shape: Field, shape_parts: [Part], in_view: Field) -> Percent {
+  claim result <= overlap(density, shape, in_view)
+  claim every part in shape_parts {
+    if not part.is_speck() { result <= fullness(density, shape, in_view, part) }
+  }
+
+  // Nothing else holds a shape back.
+  claim result == overlap(density, shape, in_view) or any part in shape_parts {
+    part.area >= 9.0 and result == fullness(density, shape, in_view, part)
+  }
+
+  var lowest = overlap(density, shape, in_view)
+  for part in shape_parts {
+    if not part.is_speck() {
+      lowest = min(lowest, fullness(density, shape, in_view, part))
+    }
+  }
+
+  lowest
+}
+
 // Returns the area that's both smoke and shape, as a share of the area that's either, rounded down.
 // So gaps in the shape and smoke outside it both count against it. `in_view` is the share of
 // each cell that's in the picture, since smoke that nobody sees spoils nothing.
-pub fn measure(density: Field, shape: Field, in_view: Field) -> Percent {
+fn overlap(density: Field, shape: Field, in_view: Field) -> Percent {
   require density.cells.size == shape.cells.size, in_view.cells.size == shape.cells.size
 
   var both = 0.0, either = 0.0

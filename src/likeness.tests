@@ -4,7 +4,7 @@ fn band(from: Int, to: Int, density: F32) -> Field {
 }
 
 fn in_full_view(density: Field, shape: Field) -> Percent {
-  measure(density, shape, band(0, 10, 1.0))
+  measure(density, shape, [], band(0, 10, 1.0))
 }
 
 test "solid smoke in just the shape is a perfect likeness" {
@@ -26,7 +26,7 @@ test "gaps, thin smoke and a fog that hides the shape all count against it" {
 test "it rounds down" { expect in_full_view(band(0, 2, 1.0), band(0, 3, 1.0)) == 66 }
 
 test "smoke outside the picture doesn't count" {
-  expect measure(band(0, 6, 1.0), band(2, 6, 1.0), band(2, 8, 1.0)) == 100
+  expect measure(band(0, 6, 1.0), band(2, 6, 1.0), [], band(2, 8, 1.0)) == 100
 }
 
 test "a part's fullness goes by its own area, and not by the smoke around it" {
@@ -37,4 +37,29 @@ test "a part's fullness goes by its own area, and not by the smoke around it" {
   expect fullness(band(3, 10, 9.0), shape, in_view, part) == 66
   expect fullness(band(0, 10, 0.125), shape, in_view, part) == 33
   expect fullness(band(4, 10, 9.0), shape, in_view, part) == 0
+}
+
+// Measures a shape whose parts are six rows at the top and one at the bottom, which covers this
+// share of its nine cells.
+fn with_two_parts(top_density: F32, low_density: F32, low_share: F32 = 1.0) -> Percent {
+  shape_parts = [
+    Part { cells: List.filled_by(54, i => i), area: 54.0 },
+    Part { cells: List.filled_by(9, i => 81 + i), area: 9.0 * low_share },
+  ]
+  in_view = Field.of(9, 10, (_, _) => 1.0)
+  measure(two_bars(top_density, low_density), two_bars(1.0, low_share), shape_parts, in_view)
+}
+
+fn two_bars(top: F32, low: F32) -> Field {
+  Field.of(9, 10, (_, y) => if y < 6 { top } else if y == 9 { low } else { 0.0 })
+}
+
+test "the emptiest part sets the likeness, whether it's large or small" {
+  expect with_two_parts(1.0, 1.0) == 100
+  expect with_two_parts(1.0, 0.0) == 0 and with_two_parts(0.0, 1.0) == 0
+  expect with_two_parts(1.0, 0.1875) == 37 and with_two_parts(0.1875, 1.0) == 37
+}
+
+test "a part of less than nine cells only counts by its area" {
+  expect with_two_parts(1.0, 0.0, low_share: 0.9375) == 86
 }

@@ -7,6 +7,9 @@ import ./outline { Outline }
 // covers.
 pub data Part { cells: List<Size>, area: F32 }
 
+// The grid is too coarse to be sure of filling a part this small, so a shape can pass without it.
+pub fn Part.is_speck(self) -> Bool { @area < 9.0 }
+
 // Cells that share a side or a corner are in the same part, so pieces that are less than three
 // cells apart may be too.
 pub fn find(grid: Layout, drawn: Outline) -> List<Part> {

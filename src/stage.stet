@@ -37,14 +37,16 @@ pub type Stage {
   steps_taken: Int = 0,
   pub readonly aim: ProofOnly<Size> = proof_only(0),  // the shape that the guide is for
 }
-  // The guide has that shape's own outline.
+  // The guide has that shape's own outline and parts.
   claim @aim < @tale.outlines.size
     and identical(@guide.shape, @tale.layout.fill(@tale.outlines[@aim]))
+    and identical(@guide.parts, parts.find(@tale.layout, @tale.outlines[@aim]))
   claim identical(@in_view, @tale.layout.in_view())
 
 fn guide_for(tale: Story, shape: Size) -> Guide {
   allowance_seconds = F32(tale.cues[shape].allowance) / F32(tale.fps)
-  Guide.new(tale.layout.fill(tale.outlines[shape]), F32(tale.layout.resolution), allowance_seconds)
+  (grid, drawn) = (tale.layout, tale.outlines[shape])
+  Guide.new(grid.fill(drawn), parts.find(grid, drawn), F32(grid.resolution), allowance_seconds)
 }
 
 pub fn Stage.new(tale: Story) -> Stage {
@@ -168,7 +170,8 @@ pub spec fn Stage.fills_each_part(self, shape: Size, least: Percent) -> Bool {
 pub fn Stage.advance(edit self, shot: Shot) -> Percent {
   claim identical(@tale, old @tale)
   claim @aim == if shot.is_first() { shot.shape } else { old @aim }
-  claim result == likeness.measure(@smoke.coarse(), @guide.shape, @in_view)
+  claim result == likeness.measure(@smoke.coarse(), @guide.shape, @guide.parts, @in_view)
+  claim @fills_each_part(@aim, result)
 
   // The guide only lets go in a release, and never tightens there.
   claim before Guide.loosen(_, _) { shot.phase is :releasing }
@@ -190,7 +193,7 @@ pub fn Stage.advance(edit self, shot: Shot) -> Percent {
   }
 
   for _ in 0..@steps_per_frame() { @step(shot.phase) }
-  likeness.measure(@smoke.coarse(), @guide.shape, @in_view)
+  likeness.measure(@smoke.coarse(), @guide.shape, @guide.parts, @in_view)
 }
 
 pub fn Stage.picture(self) -> List<u8> { picture.paint(@smoke, @tale.layout, @source()) }

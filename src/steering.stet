@@ -8,6 +8,7 @@
 import shading { Vec2, noise, smoothstep, vec2 }
 import ./field { Field }
 import ./flow { gradient }
+import ./parts { Part }
 import ./poisson
 
 const pull_strength: F32 = 0.7  // toward the empty parts
@@ -25,6 +26,7 @@ const seconds_to_let_go: F32 = 0.3
 // with the focus, so the smoke billows toward the shape before it settles there.
 pub type Guide {
   pub readonly shape: Field,
+  pub readonly parts: List<Part>,
   pub readonly grip: F32 = 0.0,
   pub readonly focus: F32 = 0.0,
   focus_seconds: F32,
@@ -38,7 +40,12 @@ pub type Guide {
   claim 0.0 <= @grip <= 1.0
 
 // A short allowance hurries the focus.
-pub fn Guide.new(take shape: Field, length: F32, allowance_seconds: F32) -> Guide {
+pub fn Guide.new(
+  take shape: Field,
+  take shape_parts: List<Part>,
+  length: F32,
+  allowance_seconds: F32,
+) -> Guide {
   blank = Field.new(shape.width, shape.height)
   Guide {
     focus_seconds: min(seconds_to_focus, 0.7 * allowance_seconds),
@@ -49,6 +56,7 @@ pub fn Guide.new(take shape: Field, length: F32, allowance_seconds: F32) -> Guid
     imbalance: blank,
     gap: blank,
     shape,
+    parts: shape_parts,
   }
 }
 

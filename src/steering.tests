@@ -3,8 +3,12 @@ fn squares() -> Field {
   Field.of(32, 32, (x, y) => if 14 <= y < 18 and (6 <= x < 10 or 22 <= x < 26) { 1.0 } else { 0.0 })
 }
 
+fn square_from(left: Int) -> Part {
+  Part { cells: List.filled_by(16, i => 32 * (14 + i / 4) + left + i % 4), area: 16.0 }
+}
+
 fn gripping() -> Guide {
-  var guide = Guide.new(squares(), 32.0, 8.0)
+  var guide = Guide.new(squares(), [square_from(6), square_from(22)], 32.0, 8.0)
   guide.tighten(4.0)
   guide
 }
