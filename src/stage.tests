@@ -248,3 +248,12 @@ test "the likeness is the lowest of the overlap and each large part's fullness" 
 
   expect F64(measured) == (100.0 * lowest + 1.0e-9).floor()
 }
+
+test "a small part gets its smoke and keeps it, wherever it is" {
+  set_time_limit(120s)
+  corner = each("0 0", "10 1", "21 0", "20 10", "21 21")
+  var stage =
+    Stage.new(story.parse(small_file.replace("M12 9h8v8h-8z", "M1 10h9v9H1z M{corner}h3v3h-3z")))
+  _ = stage.play(0, :forming, 216)
+  for _ in 0..24 { expect stage.play(0, :holding, 1) >= 60 }
+}

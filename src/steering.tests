@@ -1,3 +1,6 @@
+import ./layout
+import ./outline
+
 // Two separate squares, side by side.
 fn squares() -> Field {
   Field.of(32, 32, (x, y) => if 14 <= y < 18 and (6 <= x < 10 or 22 <= x < 26) { 1.0 } else { 0.0 })
@@ -36,6 +39,27 @@ test "smoke is drawn from a full part toward an empty one" {
     0.0,
   )
   expect guide.force(13, 16).x > 0.0 and guide.drift(8, 16).x > 0.0
+}
+
+type Left = Int where 48 <= it <= 64
+type Top = Int where 4 <= it <= 56
+type SmallSide = Int where 3 <= it <= 8
+
+test "an empty part draws smoke away from a full one, however small and far off it is" (
+  left: Left,
+  top: Top,
+  side: SmallSide,
+) {
+  // One cell is one pixel, and the picture starts at cell (4, 4).
+  grid = layout.Layout.new(72, 72, 72)
+  full = "M4 24h24v24H4z"
+  drawn = outline.parse("{full} M{left} {top}h{side}v{side}h-{side}z")
+  var guide = Guide.new(grid.fill(drawn), parts.find(grid, drawn), 72.0, 8.0)
+  guide.tighten(4.0)
+  for _ in 0..3 { guide.observe(grid.fill(outline.parse(full)), 0.0) }
+
+  // This wisp is just to the right of the full part, which mustn't take it back.
+  expect guide.force(33, 40).x > 0.0
 }
 
 test "a guide that has let go does nothing" {
