@@ -10,6 +10,7 @@ import ./field { Field }
 import ./flow { gradient }
 import ./parts { Part }
 import ./poisson
+import ./sharing { Sharing }
 
 const pull_strength: F32 = 0.7  // toward the empty parts
 const wall_strength: F32 = 0.5  // toward the nearest part
@@ -36,6 +37,7 @@ pub type Guide {
   need: Field,       // a potential that rises toward the empty parts
   imbalance: Field,  // one that also falls toward the overfull parts
   gap: Field,        // the density that's wanted, less what's there
+  sharing: Sharing,
 }
   claim 0.0 <= @grip <= 1.0
 
@@ -47,11 +49,13 @@ pub fn Guide.new(
   allowance_seconds: F32,
 ) -> Guide {
   blank = Field.new(shape.width, shape.height)
+  distance = distances(shape)
   Guide {
     focus_seconds: min(seconds_to_focus, 0.7 * allowance_seconds),
     length,
     area: shape.total(),
-    distance: distances(shape),
+    sharing: Sharing.new(shape_parts, distance),
+    distance,
     need: blank,
     imbalance: blank,
     gap: blank,
@@ -123,7 +127,11 @@ pub fn Guide.observe(edit self, density: Field, time: F32) {
     @shape.at(x, y) * billows(vec2(F32(x), F32(y)) / @length, time) - seen.at(x, y)
   })
 
-  empty = Field.of(width, height, (x, y) => max(gap.at(x, y) - 0.2 * @shape.at(x, y), 0.0))
+  @sharing.observe(density)
+  empty = Field.of(width, height, (x, y) => {
+    max(gap.at(x, y) - 0.2 * @shape.at(x, y), 0.0) * @sharing.urgency.at(x, y)
+  })
+
   poisson.improve(edit @need, empty)
   poisson.improve(edit @imbalance, gap)
 
