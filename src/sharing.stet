@@ -14,6 +14,7 @@ pub type Sharing {
   parts: List<Part>,
   nearest: List<Size>,          // each cell's nearest part, or nothing if there's no sharing to do
   pub readonly urgency: Field,  // what to multiply each cell's pull by
+  pub readonly excess: Field,   // from 0 to 1, how far its nearest part is oversupplied
 }
 
 // `distance` is each cell's distance from the shape.
@@ -23,6 +24,7 @@ pub fn Sharing.new(shape_parts: [Part], distance: Field) -> Sharing {
     parts: shape_parts,
     nearest: if has_several { nearest_parts(shape_parts, distance) } else { [] },
     urgency: Field.of(distance.width, distance.height, (_, _) => 1.0),
+    excess: Field.new(distance.width, distance.height),
   }
 }
 
@@ -65,19 +67,25 @@ fn Sharing.supplies(self, density: Field) -> List<Supply> {
   })
 }
 
+// How far a part is from having enough, from 0 to 1. It eases off once plenty is on its way, or it
+// would be swamped.
+fn Supply.lack(self) -> F32 { 1.0 - smoothstep(0.3, 0.9, max(@inside, 0.4 * @nearby)) }
+
 pub fn Sharing.observe(edit self, density: Field) {
   if @nearest.is_empty() { return }
 
   supplies = @supplies(density)
   whole = @parts.sum(part => if part.is_speck() { 0.0 } else { part.area })
+  var excesses = List.filled(@parts.size, F32(0)), all_fed = F32(1)
   for index, part in @parts {
     if part.is_speck() { continue }
-
-    // A part eases off once plenty is on its way, or it would be swamped.
-    supply = supplies[index]
-    lack = 1.0 - smoothstep(0.3, 0.9, max(supply.inside, 0.4 * supply.nearby))
-    for cell in part.cells {
-      @urgency.cells[cell] = 1.0 + starved_pull * lack * (whole - part.area) / part.area
-    }
+    (supply, rest) = (supplies[index], whole - part.area)
+    urgency = 1.0 + starved_pull * supply.lack() * rest / part.area
+    for cell in part.cells { @urgency.cells[cell] = urgency }
+    excesses[index] = smoothstep(1.1, 2.0, supply.nearby) * rest / whole
+    all_fed = min(all_fed, smoothstep(0.6, 0.9, supply.inside))
   }
+
+  // While any part is short, the smoke around another may just be passing on its way there.
+  for cell, index in @nearest { @excess.cells[cell] = all_fed * excesses[index] }
 }

@@ -35,9 +35,16 @@ test "a small part pulls harder than all the rest, until it has its smoke or ple
   expect plan.seeing(band(24, 34)).urgency.at(37, 1) == 1.0
 }
 
+test "smoke around a full part is excess, but not while another part is short" {
+  plan = of_bands([(0, 12), (36, 39)])
+  with_halo = Field.of(40, 4, (x, _) => if x < 12 or x >= 32 { 1.0 } else { 0.0 })
+  expect plan.seeing(with_halo).excess == band(24, 40, 0.8)
+  expect plan.seeing(band(32, 40)).excess == band(0, 0)
+}
+
 test "a shape with one part is left as it is, with or without specks" (smoke: (u8, u8)) {
   specks = each(0..3)
   plan = of_bands([(0, 12), (20, 22), (36, 37)][..1 + specks])
     .seeing(band(0, smoke.0 % 40, F32(smoke.1) / 64.0))
-  expect plan.urgency == band(0, 40)
+  expect plan.urgency == band(0, 40) and plan.excess == band(0, 0)
 }

@@ -23,6 +23,7 @@ const draft: F32 = 0.65
 const drag: F32 = 0.5
 const calm_drag: F32 = 3.0  // more drag, where a shape is settling
 const fade_rate: F32 = 0.35
+const halo_fading: F32 = 8.0  // times that rate, so that a halo is gone early in a hold
 
 const source_radius: F32 = 0.018
 const idle_puff: F32 = 6.0  // density a second, at the middle of the source
@@ -127,11 +128,11 @@ fn Stage.move_smoke(edit self) {
   )
 
   // Smoke doesn't fade in a shape, or the pipe would need a thick plume to keep the shape full.
-  // But a surplus does, such as what's left of a larger shape.
+  // But a surplus does, such as what's left of a larger shape, or more than a small part holds.
   surplus = @guide.surplus(@smoke.amount())
   kept = Field.of(columns, rows, (x, y) => {
     shelter = @guide.grip * (0.5 + 0.5 * @guide.nearness(x, y))
-    1.0 - fade_rate * seconds * (1.0 - shelter + surplus)
+    1.0 - fade_rate * seconds * (1.0 - shelter + surplus + halo_fading * @guide.halo(x, y))
   })
 
   // The drift presses wisps into hard creases unless they're softened.

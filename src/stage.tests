@@ -257,3 +257,16 @@ test "a small part gets its smoke and keeps it, wherever it is" {
   _ = stage.play(0, :forming, 216)
   for _ in 0..24 { expect stage.play(0, :holding, 1) >= 60 }
 }
+
+test "a halo around a small part clears within a second of its hold, and the part stays" {
+  set_time_limit(120s)
+  var stage =
+    Stage.new(story.parse(small_file.replace("M12 9h8v8h-8z", "M1 12h10v10H1z M17 3h4v4h-4z")))
+  _ = stage.play(0, :forming, 216)
+
+  // The small part's middle is at (22.5, 8.5) on the grid.
+  stage.smoke.puff(vec2(22.5, 8.5), 6.0, 1.5)
+  expect stage.play(0, :holding, 24) >= 70
+  density = stage.smoke.coarse()
+  for (x, y) in [(19, 8), (26, 8), (22, 5), (22, 12)] { expect density.at(x, y) < 0.15 }
+}

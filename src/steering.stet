@@ -150,6 +150,11 @@ pub fn Guide.hunger(self, amount: F32) -> F32 {
 // How far the room's smoke is beyond what the shape can hold, from 0 to 1.
 pub fn Guide.surplus(self, amount: F32) -> F32 { @grip * smoothstep(1.05, 1.6, amount / @area) }
 
+// The same for the smoke around one part, which would blur its outline. It's 0 in the shape.
+pub inline fn Guide.halo(self, x: Int, y: Int) -> F32 {
+  @grip * @sharing.excess.at(x, y) * (1.0 - @shape.at(x, y))
+}
+
 // This is 1 in the shape, and falls to 0 away from it.
 pub inline fn Guide.nearness(self, x: Int, y: Int) -> F32 {
   1.0 - smoothstep(0.0, reach * @length, @distance.at(x, y))
