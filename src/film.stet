@@ -47,6 +47,18 @@ pub fn shoot(tale: Story, folder: io.Folder) -> Timeline uses files {
     room.fills_each_part(shot.shape, measured)
   }
 
+  // So a shape that formed, even late, had every such part as full as its threshold in one frame
+  // before its release.
+  claim if succeeds {
+    every i, each in result.takes {
+      each.outcome() == :never_formed or any Stage.advance(room, shot) returned _ {
+        shot.shape == i
+          and shot.phase is not :releasing
+          and room.fills_each_part(i, each.cue.threshold)
+      }
+    }
+  }
+
   // Smoke is only ever puffed at the story's source.
   claim before Smoke.puff(_, at, radius, _) { stage.is_at_source(tale, at, radius) }
 
