@@ -51,11 +51,12 @@ pub fn shoot(tale: Story, folder: io.Folder) -> Timeline uses files {
   // before its release.
   claim if succeeds {
     every i, each in result.takes {
-      each.outcome() == :never_formed or any Stage.advance(room, shot) returned _ {
-        shot.shape == i
-          and shot.phase is not :releasing
-          and room.fills_each_part(i, each.cue.threshold)
-      }
+      each.outcome() == :never_formed
+        or any Stage.advance(room, shot) returned _ {
+          shot.shape == i
+            and shot.phase is not :releasing
+            and room.fills_each_part(i, each.cue.threshold)
+        }
     }
   }
 

@@ -88,20 +88,26 @@ test "a shape has no smoke until some has had time to come from the source" {
   }
 }
 
+const one_part = "M12 9h8v8h-8z"
+const two_parts = "M12 9h8v8h-8z M1 1h3v3H1z"
+
 // Two seconds of steps, which take a hurried guide to its full focus and let it go again.
 fn hurried_phases() -> List<Phase> {
   List.filled(72, Phase.forming) + List.filled(36, Phase.holding) + List.filled(36, Phase.releasing)
 }
 
-fn hurried_story() -> Story {
+fn hurried_story(first_outline: Str) -> Story {
   story.parse(
-    small_file.replace(`"allowance": 4`, `"allowance": 1`).replace(`"grid"`, `"fps": 72, "grid"`)
+    small_file
+      .replace(one_part, first_outline)
+      .replace(`"allowance": 4`, `"allowance": 1`)
+      .replace(`"grid"`, `"fps": 72, "grid"`)
   )
 }
 
 test "with the pipe out of the room, no smoke is ever made or painted" {
   set_time_limit(120s)
-  tale = Story { ..hurried_story(), source: vectors.vec2(-99.0, 22.0) }
+  tale = Story { ..hurried_story(each(one_part, two_parts)), source: vectors.vec2(-99.0, 22.0) }
   var stage = Stage.new(tale)
   empty_room = picture.paint(Smoke.new(32, 32), tale.layout, stage.source())
   for frames_in, phase in hurried_phases() {
@@ -117,7 +123,7 @@ fn has_smoke_beside(density: Field, x: Int, y: Int) -> Bool {
 
 test "after the pipe's puff, a step adds no smoke, and moves none past the next cell" {
   set_time_limit(120s)
-  var stage = Stage.new(hurried_story())
+  var stage = Stage.new(hurried_story(each(one_part, two_parts)))
 
   // The shape has a wisp from the start, in case smoke could only grow where there's some already.
   stage.smoke.puff(vec2(17.0, 19.0), 2.0, 0.5)
@@ -221,7 +227,7 @@ test "the likeness is the lowest of the overlap and each large part's fullness" 
     path.add("M{left} {top}h{quarters[i].width}v{quarters[i].height}H{left}z")
   }
 
-  var stage = Stage.new(Story { ..hurried_story(), outlines: List.filled(2, outline.parse(path)) })
+  var stage = Stage.new(hurried_story(path))
   for i, (left, top) in corners {
     stage.smoke.puff(vec2(F32(left + 6), F32(top + 6)), 6.0, F32(quarters[i].smoke) / 64.0)
   }

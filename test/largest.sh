@@ -10,3 +10,7 @@ END
 
 "$PROGRAM" story.json clip | grep -qx 'Never formed: half'
 test "$(wc -c < clip/frame-00001.ppm)" -eq $((17 + 8192 * 8192 * 3))
+
+# The same grid, with a shape that has two parts.
+sed 's/"half"/"halves"/; s/8192z/8192z M0 99V8192H8093z/' story.json > halves.json
+"$PROGRAM" halves.json clip | grep -qx 'Never formed: halves'
