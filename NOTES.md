@@ -6,9 +6,10 @@
 3. A hold begins only when the likeness passes the threshold or the allowance runs out, and then at once.
 4. Every shape is held for as long as I asked, formed or not.
 5. The report names every shape that never formed, and accuses no other.
-6. Smoke comes only from the source. It's carried into a shape, and never painted there.
+6. Smoke comes only from the source. It's carried to each part of a shape, and never painted there.
 7. The same story always makes the same clip.
 8. A shape is only called formed, or formed late, if in one frame before its release every part that's large enough was as full as its threshold.
+9. A story whose shapes each have one part keeps the frames and likeness.csv that it had before parts counted.
 
 ## Other rules
 - The clip's length is found, and not given, so a shape that forms early makes it shorter.
@@ -23,7 +24,8 @@
 - An allowance below about 6 seconds makes the steering tighten sooner, so it changes how the smoke moves as well as when it's cut off.
 - Only what's inside the picture counts, of both an outline and the smoke. An outline that covers nothing there, or too little for the grid to see, is refused.
 - A stroke joins two pieces into one part however thin it is, but a line that encloses nothing doesn't.
-- A part's area is measured at 16 points in each cell, so one that's very near nine cells may fall on either side.
+- A part's area is measured at 16 points in each cell. So one that's very near nine cells, or is thinner than a quarter of a cell, may fall on either side of that limit.
+- In a shape with several parts, one that lacks smoke draws it from the others, even during the hold, and spare smoke around a full one fades quickly. Specks get neither.
 - An open path is closed with a straight line. A number in a path may be up to a billion in size.
 - A misspelled setting is refused. So is a name that's blank or has control characters. Two shapes may have the same name.
 - The whole story is checked before the folder is touched.

@@ -7,11 +7,11 @@ A command that simulates rising smoke and steers it into a series of drawn shape
 
 That turns pipe smoke into a ship and then a whale, in about 16 seconds on four cores, and 350 MB of frames. It prints:
 
-    386 frames at 24 fps, 16.08 s
+    375 frames at 24 fps, 15.63 s
 
     shape  starts  first  forming  hold  release  frames  best  needed  outcome
-    ship   0.00 s      0      113    36       36     185   81%     75%  formed
-    whale  7.71 s    185       93    36       72     201   83%     75%  formed
+    ship   0.00 s      0      108    36       36     180   81%     75%  formed
+    whale  7.50 s    180       87    36       72     195   83%     75%  formed
 
     Every shape formed.
 
@@ -52,7 +52,21 @@ Places are in pixels from the picture's top left corner, and times are in second
 | `hold` | 1.5 | How long it's held |
 | `release` | 1.5 | How long it curls away before the next begins. It may be 0 |
 
-The likeness is the area that's both smoke and shape, as a share of the area that's either. Gaps and stray smoke both lower it, the pipe's own plume included, so it seldom gets past 90%. Strokes should be at least three cells wide. A shape can pass without its small parts, and one that's far from the rest may never get any smoke, so look at the held frames.
+## The likeness
+
+A frame's likeness is the lower of two figures, rounded down to a whole percent:
+
+- **The overlap** is the area that's both smoke and shape, as a share of the area that's either. Gaps and stray smoke both lower it, the pipe's own plume included, so it seldom gets past 90%. Strokes should be at least three cells wide.
+- **The fullness of the emptiest part** is the share of that part's own area that's smoke.
+
+A part is one connected piece of the filled outline, as seen inside the picture. Loops that touch or overlap make one part. A hole isn't a part, but an island in it is. Pieces that only join outside the picture are separate parts, and what's wholly outside is none.
+
+The grid sets two limits. With the default size and grid, a cell is 4 pixels wide.
+
+- Pieces less than three cells apart may count as one part.
+- A part with less area than nine cells counts only toward the overlap. A shape can pass without such a speck, and it may get no smoke. A finer `grid` makes it count.
+
+**A `best` of 0%** may mean that just one part had no smoke, even if the rest looked right, or that the smoke hadn't reached the shape at all. Look at the held frames to see which. Then try a longer `allowance`, since a part across the picture from the rest can take 10 seconds. Or move that part or the source nearer, join the part to the rest, or remove it if it's a stray mark. A lower `threshold` won't help.
 
 ## What's proved, and what's tested
 
@@ -63,7 +77,8 @@ Each of these is proved for every story, and is followed by where its proof stop
 - **The length.** The shapes' frame counts add up to the clip's length. That many frames are saved, numbered from 0 with no gap. Naming their files is only tested.
 - **When a hold begins.** It begins only after a frame that passed the threshold, or when the allowance has run out. Forming never goes on past either.
 - **A hold is steered at full strength,** however soon it begins. That the smoke then stays in the shape is only tested.
-- **Each likeness is its own frame's.** It's recorded just as it was measured, from the smoke that the frame is painted from, against that shape's outline. The measure itself, filling an outline and painting are only tested. One test judges a clip's saved pixels, and finds each logged likeness within 4 points.
+- **Each likeness is its own frame's.** It's recorded just as it was measured, from the smoke that the frame is painted from, against that shape's outline. Measuring the overlap, filling an outline and painting are only tested. One test judges a clip's saved pixels, and finds each logged likeness within 4 points.
+- **No part is left out.** A shape is only formed, or formed late, if in one frame before its release every part of nine cells or more was as full as its threshold. The likeness is just the lowest of the overlap and those parts' fullness. Finding the parts and their areas, and measuring how full each is, are only tested.
 - **The shapes that never formed.** The report ends with a line for each shape that passed neither before nor during its hold, or says that every shape formed if there's none. The table above those lines, and the text of likeness.csv, are only tested.
 - **The report is the clip's.** Saving the report and the log begins only after the last frame, and they're made from that clip. If a run makes a clip and exits with 0, it has printed that same report. What's then on the disk is only tested.
 - **Puffs come from the source.** Each is centered there, and its radius is never above 4% of the picture's longer side, or one cell if that's more. It changes no cell beyond the square around it. Finding the source's place on the grid is only tested, and so is that nothing else makes smoke, moves it by a leap or paints it in the picture.
@@ -72,6 +87,8 @@ The compiler checks that a clip depends on nothing but its story: no clock, rand
 
 Also only tested:
 - That smoke rises and curls away, that its density stays finite, and that the pipe puffs more when a shape needs it.
+- That smoke reaches a small, far part and stays there, and that both examples form every shape.
+- That shapes with one part make the same frames and likenesses as they did before parts counted.
 - That the same story makes the same bytes, on different numbers of cores.
 - That an earlier clip is removed and other files aren't, and that two runs never mix their frames, even if the folder is moved.
 - That after a kill, a power cut or a failing disk, a folder with a report has just that report's clip.
