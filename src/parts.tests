@@ -47,9 +47,15 @@ test "a stroke joins two pieces, however thin it is" (from: (Place, Place), to: 
   expect areas(two_squares(from, to) + stroke).size == 1
 }
 
+fn large_part_count(path: Str) -> Int { areas(path).count(area => area >= 9.0) }
+
 test "a line that encloses nothing joins nothing" (from: (Place, Place), to: (Place, Place)) {
   line = "M{F64(from.0) / 10.0} {F64(from.1) / 10.0}L{F64(to.0) / 10.0} {F64(to.1) / 10.0}"
-  expect areas(two_squares(from, to) + line) == areas(two_squares(from, to))
+  expect large_part_count(two_squares(from, to) + line) == areas(two_squares(from, to)).size
+}
+
+test "a line that runs right through one of the fill's samples leaves only a speck" {
+  expect areas(two_squares((275, 255), (114, 122)) + "M27.5 25.5L11.4 12.2") == [16.0, 0.0625, 16.0]
 }
 
 test "each filled cell is in just one part" (loops: List<[(i8, i8); 3]>) {

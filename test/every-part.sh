@@ -1,12 +1,13 @@
 #!/bin/sh
-# Makes three drawings that each have a small part far from the rest, at their real size. Each has to
-# form in time, and show that part in every frame of its hold.
+# Makes three drawings that each have a small part far from the rest, at their real size. Each has
+# to form in time, and show that part in every frame of its hold.
 set -eu
 
 # Takes the source, the outline, and a pixel in the small part.
 expect_shown() {
   printf '{"source": {"x": %s, "y": %s}, "shapes": [
-    {"name": "drawing", "allowance": 10, "release": 0, "outline": "%s"}]}' "$1" "$2" "$3" > story.json
+    {"name": "drawing", "allowance": 10, "release": 0, "outline": "%s"}]}' \
+    "$1" "$2" "$3" > story.json
   "$PROGRAM" story.json clip | tee report
   grep -q '%  formed$' report
 
