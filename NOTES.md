@@ -3,31 +3,40 @@
 ## Rules that must always hold
 1. My shapes appear in the order that I gave, and none is skipped.
 2. The shapes' frame counts add up to the clip's length, and the folder has just those frames.
-3. A hold begins only when the likeness passes the threshold or the allowance runs out, and then at once.
-4. Every shape is held for as long as I asked, formed or not.
+3. A hold begins only when the likeness passes the threshold or the allowance runs out, and then at once. A frame of a wait can't pass.
+4. Every shape is held for at least as long as I asked, formed or not. No allowance or hold is shortened to make a story fit.
 5. The report names every shape that never formed, and accuses no other.
-6. Smoke comes only from the source. It's carried to each part of a shape, and never painted there.
+6. Smoke comes only from where the pipe is at the time. It's carried to each part of a shape, and never painted there.
 7. The same story always makes the same clip.
-8. A shape is only called formed, or formed late, if in one frame before its release every part that's large enough was as full as its threshold.
+8. A shape is only called formed, or formed late, if in one frame of its forming or its hold every part that's large enough was as full as its threshold.
 9. A story whose shapes each have one part keeps the frames and likeness.csv that it had before parts counted.
+10. Whatever the seed or grid, a shape is held from its moment for its whole `hold`, and a clip with a `length` has exactly that many frames.
+11. A story with no `at`, no `length` and no list of places makes the same files as it did before there were any.
 
 ## Other rules
-- The clip's length is found, and not given, so a shape that forms early makes it shorter.
-- A story has one source, for all its shapes.
+- Without a `length`, the clip's length is found, so a shape that forms early makes it shorter, unless it or a later one has a moment.
+- Only two kinds of release give way: the one before a shape that has a moment, and the last in a story that has a `length`.
+- A longer hold, or a cut or stretched release, looks just as if I'd asked for that many frames.
+- Whether a story fits is judged with every shape using its whole allowance. A late shape is reported before a short clip.
+- A shape's `at` may be 0, but never fits, since forming takes at least a frame.
+- A wait has no steering from its first frame, even if the release before it was too short to let go gently.
+- A story has one pipe, for all its shapes. While it rests, it acts just like a source that's one place.
+- A moving pipe leaves an unbroken trail that follows every turn, even between two frames. The faster it goes, the thinner the trail.
+- The first frame's smoke is all puffed where the pipe is at 0 seconds.
 - A likeness that equals the threshold passes. It's rounded down to a whole percent first.
 - One passing frame is enough, even if the smoke is only moving through the shape.
 - A shape that first passes during its hold is "formed late". One that passes neither before nor during its hold is "never formed".
-- A time is rounded to the nearest frame, but one that isn't zero gets at least a frame.
+- A time is rounded to the nearest frame, but one that isn't zero gets at least a frame. The pipe's times aren't rounded.
 - The frame that passes the threshold is the last of the forming, and the hold starts with the next.
 - A hold runs its full time, with the steering at full strength from its first frame, even if the likeness falls again.
-- A shape's `best` likeness leaves out its release.
+- A shape's `best` likeness leaves out its wait and its release.
 - An allowance below about 6 seconds makes the steering tighten sooner, so it changes how the smoke moves as well as when it's cut off.
 - Only what's inside the picture counts, of both an outline and the smoke. An outline that covers nothing there, or too little for the grid to see, is refused.
 - A stroke joins two pieces into one part however thin it is, but a line that encloses nothing doesn't.
 - A part's area is measured at 16 points in each cell. So one that's very near nine cells, or is thinner than a quarter of a cell, may fall on either side of that limit.
 - In a shape with several parts, one that lacks smoke draws it from the others, even during the hold, and spare smoke around a full one fades quickly. Specks get neither.
 - An open path is closed with a straight line. A number in a path may be up to a billion in size.
-- A misspelled setting is refused. So is a name that's blank or has control characters. Two shapes may have the same name.
+- A misspelled or null setting is refused. So is a name that's blank or has control characters. Two shapes may have the same name.
 - The whole story is checked before the folder is touched.
 - Files with a clip's names are an earlier clip's, and are replaced or removed without warning.
 - A frame that an interrupted run left half saved is removed with the earlier clip.
