@@ -66,7 +66,7 @@ pub fn shoot(tale: Story, folder: io.Folder) -> Timeline uses files {
   // The clip depends on nothing but the story: it reads no file, clock or random number.
   claim never uses files except [output.save_frame]
 
-  var clip = Timeline.new(tale.cues), room = Stage.new(tale)
+  var clip = Timeline.new(tale.cues, tale.length), room = Stage.new(tale)
   while clip.next_shot() is some(shot) {
     invariant identical(room.tale, tale)
     invariant if clip.next_shot() is some(next) { next.is_first() or room.aim == next.shape }

@@ -329,3 +329,29 @@ test "a shape with a part that stays empty never forms" with scenarios {
     expect log.lines()[1..].map(line => line.ends_with(",0")) == List.filled(12, true)
   })
 }
+
+// Runs a story, and returns its frames.
+fn frames_of(text: Str) -> List<List<u8>> {
+  write_file("story", text)
+  expect run_command("story clip").exit_code == 0
+  folder_now().filter(((name, _)) => name.ends_with(".ppm")).map(((_, bytes)) => bytes)
+}
+
+// The pipe is in the shape, so any frame of forming passes. A frame is a tenth of a second.
+fn near_pipe(times: Str, settings: Str = "") -> Text {
+  `{"width": 16, "height": 16, "grid": 16, "fps": 10, "source": {"x": 8, "y": 12}, `
+    + settings
+    + `"shapes": [{"name": "box", "outline": "M4 7h8v8H4z", "threshold": 1, `
+    + times
+    + `}]}`
+}
+
+test "a last release that's cut or stretched looks as if it had been asked for" with scenarios {
+  run_as_written()
+  with_tool(() => {
+    (length, release) = each((3, 0), (4, 1), (9, 6))
+    times = `"allowance": 0.1, "hold": 0.2, "release": 0.`
+    fitted = frames_of(near_pipe(times + "3", `"length": 0.` + "{length}, "))
+    expect fitted.size == length and fitted == frames_of(near_pipe(times + "{release}"))
+  })
+}

@@ -3,6 +3,7 @@ import json { Json }
 import vectors { vec2 }
 import ./layout { Layout, Pixels, Resolution }
 import ./outline { Outline, Point }
+import ./schedule { Misfit }
 import ./timeline { Cue, FrameCount, Percent }
 
 pub type FrameRate = Int where 1 <= it <= 1000
@@ -27,25 +28,30 @@ data Shape is Json {
   threshold: Threshold = 75,
 }
 
-data StoryFile is Json {
+data StoryFile {
   width: Pixels = 640,
   height: Pixels = 480,
   fps: FrameRate = 24,
   grid: Resolution = 160,
   seed: u16 = 0,
+  length: Seconds?,
   source: Source,
   shapes: List<Shape>,
 }
 
-// `cues` and `outlines` have an item for each shape, and there's at least one.
+StoryFile is Json { null_is_none = false }
+
+// `cues` and `outlines` have an item for each shape, and there's at least one. The shapes fit
+// their times.
 pub data Story {
   layout: Layout,
   fps: FrameRate,
   seed: u16,
+  length: Size? = none,  // in frames
   source: Point,
   cues: List<Cue>,
   outlines: List<Outline>,
-} where cues.size == outlines.size and cues.size > 0
+} where cues.size == outlines.size and cues.size > 0 and schedule.first_misfit(cues, length) is none
 
 pub data Mistake { message: Text }
 
@@ -99,6 +105,12 @@ fn Shape.drawn(self, grid: Layout) -> Outline {
   drawn
 }
 
+fn describe(misfit: Misfit) -> Text {
+  match misfit {
+    :too_short(needed) => "the clip needs at least {needed} frames"
+  }
+}
+
 pub fn parse(text: [u8]) -> Story uses nothing {
   // The story has each of the file's shapes, in order, with its own times and its own outline.
   claim if succeeds and json.decode_strict<StoryFile>(text) returns written {
@@ -128,12 +140,20 @@ pub fn parse(text: [u8]) -> Story uses nothing {
   }
 
   grid = Layout.new(file.width, file.height, file.grid)
+  outlines = file.shapes.map(shape => shape.drawn(grid))
+  cues = file.shapes.map(shape => shape.cue(file.fps))
+  length = file.length.map(seconds => to_frames(seconds, file.fps))
+  if schedule.first_misfit(cues, length) is some(misfit) {
+    fail Mistake { message: describe(misfit) }
+  }
+
   Story {
     layout: grid,
     fps: file.fps,
     seed: file.seed,
+    length,
     source: vec2(file.source.x, file.source.y),
-    cues: file.shapes.map(shape => shape.cue(file.fps)),
-    outlines: file.shapes.map(shape => shape.drawn(grid)),
+    cues,
+    outlines,
   }
 }

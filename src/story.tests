@@ -65,3 +65,20 @@ test "a bad or misspelled setting is reported by its place" {
   expect mistake("whale", each(" ", `a\nb`)) == `"shapes[1].name": must be one line, and not blank`
   expect mistake("hold", "hodl").contains("hodl")
 }
+
+fn with_length(seconds: Str) -> Text { `"length": ` + seconds + `, "shapes"` }
+
+test "a length is rounded like other times" {
+  expect parse(sample).length is none
+  expect parse(sample.replace(`"shapes"`, with_length("20.03"))).length == 481
+  expect parse(sample.replace(`"shapes"`, with_length("86400"))).length == 2_073_600
+  expect mistake(`"shapes"`, with_length(each("0", "-1", "86400.1", `"NaN"`)))
+    == `"length": must be above 0 seconds, and at most a day`
+  expect mistake(`"shapes"`, with_length("null")).starts_with(`"length": `)
+}
+
+test "a length that's too short is refused with the least that would do" {
+  expect mistake(`"shapes"`, with_length(each("0.001", "7.5")))
+    == "the clip needs at least 181 frames"
+  expect mistake(`"shapes"`, with_length("7.53")) == "nothing"
+}

@@ -1,5 +1,6 @@
 // Decides what each frame of the clip is for. It knows nothing of smoke: it's only told how well
 // each finished frame matched its shape.
+import ./schedule
 
 pub type Percent = Int where 0 <= it <= 100
 pub type FrameCount = Int where it >= 1
@@ -16,9 +17,14 @@ pub data Cue {
 pub type Phase = forming | holding | releasing
 pub type Outcome = formed | formed_late | never_formed
 
+// How a shape's release ends. A number is the first frame that's no longer the shape's.
+pub type Ending = as_asked | exactly_at(Size)
+
 // One shape's part of the clip so far, as the likeness of each frame in each phase.
 pub type Take {
   pub readonly cue: Cue,
+  pub readonly ending: Ending,
+  pub readonly first: Size,  // its first frame, or until its turn comes, the latest that could be
   pub readonly forming: List<Percent> = [],
   pub readonly holding: List<Percent> = [],
   pub readonly releasing: List<Percent> = [],
@@ -32,7 +38,7 @@ pub type Take {
   claim every i in 0..@forming.size - 1 { @forming[i] < @cue.threshold }
   // A shape isn't let go until it has had its whole hold.
   claim if @releasing.size > 0 { @holding.size == @cue.hold }
-  claim @holding.size <= @cue.hold and @releasing.size <= @cue.release
+  claim @holding.size <= @cue.hold and @releasing.size <= @release_length()
 
 pub fn Take.frame_count(self) -> Int {
   claim result == @likenesses().size
@@ -42,14 +48,23 @@ pub fn Take.frame_count(self) -> Int {
 
 pub spec fn Take.likenesses(self) -> [Percent] { @forming + @holding + @releasing }
 
+// The frames that its release gets, which is only settled once its forming is over.
+pub fn Take.release_length(self) -> Int {
+  let_go = @first + @forming.size + @cue.hold
+  match @ending {
+    :as_asked => @cue.release
+    :exactly_at(frame) => frame - let_go
+  }
+}
+
 // Returns the phase of the shape's next frame, or none if it has had them all.
 pub fn Take.next_phase(self) -> Phase? {
-  claim (result is none) == (@holding.size == @cue.hold and @releasing.size == @cue.release)
+  claim (result is none) == (@holding.size == @cue.hold and @releasing.size == @release_length())
 
   has_passed = @forming.last() is some(likeness) and likeness >= @cue.threshold
   if not has_passed and @forming.size < @cue.allowance { return :forming }
   if @holding.size < @cue.hold { return :holding }
-  if @releasing.size < @cue.release { return :releasing }
+  if @releasing.size < @release_length() { return :releasing }
   none
 }
 
@@ -107,19 +122,30 @@ pub type Timeline {
 // The likeness of each frame so far, in the clip's order.
 pub spec fn Timeline.likenesses(self) -> [Percent] { @takes.flat_map(each => each.likenesses()) }
 
-pub fn Timeline.new(cues: [Cue]) -> Timeline {
+// `length` is the number of frames that the clip has to have, if there is one.
+pub fn Timeline.new(cues: [Cue], length: Size? = none) -> Timeline {
+  require schedule.first_misfit(cues, length) is none
   claim result.likenesses() == []
   claim result.length == 0 and result.takes.size == cues.size
   claim every i, cue in cues { result.takes[i].cue == cue }
 
-  Timeline { takes: cues.map(cue => Take { cue }) }
+  holds = schedule.latest_holds(cues)
+  Timeline {
+    takes: List.filled_by(cues.size, i => {
+      Take { cue: cues[i], ending: ending_of(cues, i, length), first: holds[i] - cues[i].allowance }
+    }),
+  }
+}
+
+fn ending_of(cues: [Cue], shape: Size, length: Size?) -> Ending {
+  if shape == cues.size - 1 and length is some(frames) { :exactly_at(frames) } else { :as_asked }
 }
 
 // Returns the next frame to make, or none if the clip is over.
 pub fn Timeline.next_shot(self) -> Shot? {
   // The clip doesn't end until every shape has had its whole hold and release.
   claim (result is none) == every each in @takes {
-    each.holding.size == each.cue.hold and each.releasing.size == each.cue.release
+    each.holding.size == each.cue.hold and each.releasing.size == each.release_length()
   }
 
   // A frame goes to the first shape that isn't over.
@@ -153,10 +179,15 @@ pub fn Timeline.record(edit self, likeness: Percent) {
   // The likeness goes to that shot's shape, and to no other.
   claim if (old self).next_shot() is some(shot) {
     @takes[shot.shape].likenesses() == (old @takes)[shot.shape].likenesses() + [likeness]
-      and every i, each in @takes { i == shot.shape or each == (old @takes)[i] }
+      and every i, each in @takes {
+        i == shot.shape or each == Take { ..(old @takes)[i], first: each.first }
+      }
   }
 
   @takes[@current].record(likeness)
   @length += 1
-  if @takes[@current].next_phase() is none { @current += 1 }
+  if @takes[@current].next_phase() is none {
+    @current += 1
+    if @current < @takes.size { @takes[@current].first = @length }
+  }
 }

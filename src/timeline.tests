@@ -1,8 +1,8 @@
 const ship = Cue { name: "ship", threshold: 80, allowance: 3, hold: 2, release: 1 }
 
 // Plays a whole clip, whose frames have these likenesses and then 0.
-fn play(cues: [Cue], likenesses: [Percent]) -> (Timeline, List<Shot>) {
-  var timeline = Timeline.new(cues), shots = List<Shot>()
+fn play(cues: [Cue], likenesses: [Percent], length: Size? = none) -> (Timeline, List<Shot>) {
+  var timeline = Timeline.new(cues, length), shots = List<Shot>()
   while timeline.next_shot() is some(shot) {
     shots.push(shot)
     timeline.record(likenesses.get(shot.number) else 0)
@@ -14,8 +14,10 @@ fn play(cues: [Cue], likenesses: [Percent]) -> (Timeline, List<Shot>) {
 // Returns the first letter of each frame's phase, and the outcome.
 fn play_ship(likenesses: [Percent]) -> (Text, Outcome) {
   (timeline, shots) = play([ship], likenesses)
-  (shots.map(shot => shot.phase.name[..1]).join(""), timeline.takes[0].outcome())
+  (letters(shots), timeline.takes[0].outcome())
 }
+
+fn letters(shots: [Shot]) -> Text { shots.map(shot => shot.phase.name[..1]).join("") }
 
 test "the hold begins after the first frame that passes" {
   expect play_ship([95]) == ("fhhr", :formed)
@@ -35,6 +37,12 @@ test "a likeness after the release doesn't count" {
   (timeline, _) = play([ship], [10, 40, 20, 30, 30, 99])
   expect timeline.takes[0].outcome() == :never_formed
   expect timeline.takes[0].best() == 40
+}
+
+test "a length cuts or stretches the last release, and no other" {
+  expect letters(play([ship, ship], [], 11).1) == "fffhhrfffhh"
+  expect letters(play([ship, ship], [], 14).1) == "fffhhrfffhhrrr"
+  expect letters(play([ship, ship], [80], 11).1) == "fhhrfffhhrr"
 }
 
 type Few = Int where 1 <= it <= 4
