@@ -14,7 +14,7 @@ pub fn shoot(tale: Story, folder: io.Folder) -> Timeline uses files {
   // The clip has the story's shapes in the story's order, and each had its whole hold.
   claim if succeeds {
     result.takes.size == tale.cues.size and every i, each in result.takes {
-      each.cue == tale.cues[i] and each.holding.size == each.cue.hold
+      each.cue == tale.cues[i] and each.holding.size == each.hold_length()
     }
   }
 
@@ -69,7 +69,7 @@ pub fn shoot(tale: Story, folder: io.Folder) -> Timeline uses files {
   var clip = Timeline.new(tale.cues, tale.length), room = Stage.new(tale)
   while clip.next_shot() is some(shot) {
     invariant identical(room.tale, tale)
-    invariant if clip.next_shot() is some(next) { next.is_first() or room.aim == next.shape }
+    invariant if clip.next_shot() is some(next) { next.starts_afresh() or room.aim == next.shape }
 
     likeness = room.advance(shot)
     output.save_frame(folder, shot.number, room.picture())

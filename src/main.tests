@@ -355,3 +355,34 @@ test "a last release that's cut or stretched looks as if it had been asked for" 
     expect fitted.size == length and fitted == frames_of(near_pipe(times + "{release}"))
   })
 }
+
+test "a longer hold looks as if it had been asked for" with scenarios {
+  run_as_written()
+  with_tool(() => {
+    times = `"allowance": 0.5, "release": 0.2, `
+    early = frames_of(near_pipe(times + `"hold": 0.2, "at": 0.5`))
+    expect early.size == 9 and early == frames_of(near_pipe(times + `"hold": 0.6`))
+  })
+}
+
+test "a release that a moment cuts looks as if it had been asked for" with scenarios {
+  run_as_written()
+  with_tool(() => {
+    first = `"allowance": 0.1, "hold": 0.2, "release": `
+    second = `}, {"name": "bar", "outline": "M1 1h9v2H1z", "allowance": 0.2, "hold": 0.1`
+    cut = frames_of(near_pipe(first + "9" + second + `, "at": 0.6`))
+    expect cut == frames_of(near_pipe(first + "0.1" + second))
+  })
+}
+
+test "a story that doesn't fit exits with 2, and leaves an earlier clip alone" with scenarios {
+  run_as_written()
+  with_tool(() => {
+    expect run_command("hurried clip").exit_code == 0
+    earlier = folder_now()
+    write_file("story", near_pipe(`"allowance": 0.5, "at": 0.4`))
+    expect run_command("story clip")
+      == CommandResult { exit_code: 2, stderr: "smoke: box can't be ready before frame 5\n" }
+    expect folder_now() == earlier
+  })
+}

@@ -91,6 +91,7 @@ pub fn likeness_log(clip: Timeline) -> Text {
   var text = "frame,shape,phase,likeness\n", frame = 0
   for index, each in clip.takes {
     for (phase, likenesses) in [
+      ("wait", each.waiting),
       ("forming", each.forming),
       ("hold", each.holding),
       ("release", each.releasing),

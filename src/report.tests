@@ -95,3 +95,16 @@ test "the table, the last lines and the log all tell the same story" (
   expect lines[4 + names.size..].join("\n")
     == if missed.is_empty() { "Every shape formed." } else { missed.join("\n") }
 }
+
+fn clip_with_wait() -> Timeline {
+  ship = Cue { name: "ship", threshold: 80, allowance: 2, hold: 1, release: 1 }
+  var clip = Timeline.new([ship, Cue { ..ship, name: "whale", moment: 7 }], 10)
+  likenesses: List<Percent> = [85, 90, 30, 99, 12, 80, 81, 82, 20, 10]
+  for likeness in likenesses { clip.record(likeness) }
+  clip
+}
+
+test "the log gives a wait's frames to the shape that's waiting" {
+  expect likeness_log(clip_with_wait()).lines()[3..7]
+    == ["2,1,release,30", "3,2,wait,99", "4,2,wait,12", "5,2,forming,80"]
+}

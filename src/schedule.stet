@@ -2,23 +2,31 @@
 // shape will form, so each is taken to use its whole allowance.
 import ./timeline { Cue }
 
-// `needed` is the least number that would do.
-pub type Misfit = too_short(needed: Int)
+// `ready` and `needed` are the least moment and the least length that would do.
+pub type Misfit = too_soon(name: Text, ready: Int) | too_short(needed: Int)
 
-// Returns the first frame of each shape's hold, if every shape uses its whole allowance.
-pub fn latest_holds(cues: [Cue]) -> List<Int> {
-  var holds = List<Int>()
-  for i, cue in cues {
-    start = if i == 0 { 0 } else { holds[i - 1] + cues[i - 1].hold + cues[i - 1].release }
-    holds.push(start + cue.allowance)
+// Returns the first frame at which each shape is sure to be ready for its hold.
+pub fn ready_frames(cues: [Cue]) -> List<Int> {
+  var frames = List<Int>(), let_go = 0, release = 0
+  for cue in cues {
+    // The release before a shape gives way to its moment.
+    ready = let_go + (if cue.moment is none { release } else { 0 }) + cue.allowance
+    frames.push(ready)
+    let_go = (cue.moment else ready) + cue.hold
+    release = cue.release
   }
 
-  holds
+  frames
 }
 
 pub fn first_misfit(cues: [Cue], length: Size?) -> Misfit? {
-  holds = latest_holds(cues)
-  needed = if cues.is_empty() { 0 } else { holds[cues.size - 1] + cues[cues.size - 1].hold }
+  ready = ready_frames(cues)
+  var needed = 0
+  for i, cue in cues {
+    if cue.moment is some(moment) and moment < ready[i] { return :too_soon(cue.name, ready[i]) }
+    needed = (cue.moment else ready[i]) + cue.hold
+  }
+
   if length is some(frames) and frames < needed { return :too_short(needed) }
   none
 }

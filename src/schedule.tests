@@ -6,3 +6,21 @@ test "a length has to cover every allowance and hold, and each release but the l
   expect first_misfit([ship, ship], each(14, 99)) is none
   expect first_misfit([ship, ship], none) is none
 }
+
+fn due(name: Str, moment: Size) -> Cue { Cue { ..ship, name, moment } }
+
+test "a moment has to leave room for its allowance, but not for the release before it" {
+  expect first_misfit([due("whale", each(0, 2))], none) == :too_soon("whale", 3)
+  expect first_misfit([due("whale", 3)], none) is none
+  expect first_misfit([ship, ship, due("whale", 16)], none) == :too_soon("whale", 17)
+  expect first_misfit([ship, ship, due("whale", 17)], none) is none
+}
+
+test "what follows a moment is counted from it" {
+  expect first_misfit([due("whale", 50), due("gull", 9)], none) == :too_soon("gull", 55)
+  expect first_misfit([due("whale", 50), ship], 60) == :too_short(61)
+}
+
+test "the first misfit is the one that's given" {
+  expect first_misfit([due("whale", 1), due("gull", 1)], 1) == :too_soon("whale", 3)
+}

@@ -143,6 +143,7 @@ fn Stage.move_smoke(edit self) {
 fn Stage.step(edit self, phase: Phase) {
   seconds = @step_seconds()
   match phase {
+    :waiting => @guide.idle()
     :forming => @guide.tighten(seconds)
     :holding => @guide.hold()
     :releasing => @guide.loosen(seconds)
@@ -170,7 +171,7 @@ pub spec fn Stage.fills_each_part(self, shape: Size, least: Percent) -> Bool {
 // Runs the simulation for one frame, and returns how much the smoke then looks like its shape.
 pub fn Stage.advance(edit self, shot: Shot) -> Percent {
   claim identical(@tale, old @tale)
-  claim @aim == if shot.is_first() { shot.shape } else { old @aim }
+  claim @aim == if shot.starts_afresh() { shot.shape } else { old @aim }
   claim result == likeness.measure(@smoke.coarse(), @guide.shape, @guide.parts, @in_view)
   claim @fills_each_part(@aim, result)
 
@@ -188,7 +189,7 @@ pub fn Stage.advance(edit self, shot: Shot) -> Percent {
     if shot.phase is :holding { room.guide.grip == 1.0 and room.guide.focus == 1.0 }
   }
 
-  if shot.is_first() {
+  if shot.starts_afresh() {
     @guide = guide_for(@tale, shot.shape)
     @aim = proof_only(shot.shape)
   }

@@ -131,6 +131,7 @@ test "after the pipe's puff, a step adds no smoke, and moves none past the next 
     var puffed = copy stage
     seconds = stage.step_seconds()
     match phase {
+      :waiting => puffed.guide.idle()
       :forming => puffed.guide.tighten(seconds)
       :holding => puffed.guide.hold()
       :releasing => puffed.guide.loosen(seconds)
@@ -275,4 +276,26 @@ test "a halo around a small part clears within a second of its hold, and the par
   expect stage.play(0, :holding, 24) >= 70
   density = stage.smoke.coarse()
   for (x, y) in [(19, 8), (26, 8), (22, 5), (22, 12)] { expect density.at(x, y) < 0.15 }
+}
+
+test "a wait looks like smoke that's left alone" {
+  var stage = small_stage()
+  _ = stage.play(each(0, 1), :waiting, 12)
+  expect stage.picture() == left_alone(small_stage(), 12).picture()
+}
+
+test "a wait isn't steered toward any shape, even straight after a hold" {
+  var held = small_stage()
+  _ = held.play(0, :holding, 12)
+  var for_bar = copy held
+  _ = held.play(0, :waiting, 6)
+  _ = for_bar.play(1, :waiting, 6)
+  expect for_bar.picture() == held.picture()
+}
+
+test "a shape forms after a wait just as it would after a release" {
+  var waited = small_stage(), released = left_alone(small_stage(), 6)
+  _ = waited.play(1, :waiting, 6)
+  expect waited.play(1, :forming, 6) == released.play(1, :forming, 6)
+  expect waited.picture() == released.picture()
 }

@@ -89,6 +89,12 @@ fn distances(shape: Field) -> Field {
   })
 }
 
+// The guide does nothing to the smoke, and asks for none.
+pub fn Guide.idle(edit self) {
+  @grip = 0.0
+  @focus = 0.0
+}
+
 pub fn Guide.tighten(edit self, seconds: F32) {
   require seconds >= 0.0
 

@@ -19,13 +19,14 @@ fn is_name(text: Str) -> Bool {
 // These three are the file as it's written.
 data Source is Json { x: F64, y: F64 }
 
-data Shape is Json {
+data Shape {
   name: Name,
   outline: Text,
   allowance: Seconds,
   hold: Seconds = 1.5,
   release: SecondsOrZero = 1.5,
   threshold: Threshold = 75,
+  at: SecondsOrZero?,
 }
 
 data StoryFile {
@@ -39,6 +40,7 @@ data StoryFile {
   shapes: List<Shape>,
 }
 
+Shape is Json { null_is_none = false }
 StoryFile is Json { null_is_none = false }
 
 // `cues` and `outlines` have an item for each shape, and there's at least one. The shapes fit
@@ -88,6 +90,7 @@ fn Shape.cue(self, fps: FrameRate) -> Cue {
     allowance: to_frames(@allowance, fps),
     hold: to_frames(@hold, fps),
     release: to_frames(@release, fps),
+    moment: @at.map(seconds => to_frames(seconds, fps)),
   }
 }
 
@@ -107,6 +110,7 @@ fn Shape.drawn(self, grid: Layout) -> Outline {
 
 fn describe(misfit: Misfit) -> Text {
   match misfit {
+    :too_soon(name, ready) => "{name} can't be ready before frame {ready}"
     :too_short(needed) => "the clip needs at least {needed} frames"
   }
 }

@@ -82,3 +82,13 @@ test "a length that's too short is refused with the least that would do" {
     == "the clip needs at least 181 frames"
   expect mistake(`"shapes"`, with_length("7.53")) == "nothing"
 }
+
+test "a moment is rounded like other times, and refused if the shape can't be ready" {
+  expect parse(sample.replace(`"hold"`, `"at": 5.53, "hold"`)).cues.map(cue => cue.moment)
+    == [none, some(133)]
+  expect mistake(`"hold"`, `"at": ` + each("0", "5.52") + `, "hold"`)
+    == "whale can't be ready before frame 133"
+  expect mistake(`"hold"`, `"at": ` + each("-1", "86400.1", `"NaN"`) + `, "hold"`)
+    == `"shapes[1].at": must be from 0 seconds to a day`
+  expect mistake(`"hold"`, `"at": null, "hold"`).starts_with(`"shapes[1].at": `)
+}

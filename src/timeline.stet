@@ -12,19 +12,21 @@ pub data Cue {
   allowance: FrameCount,
   hold: FrameCount,
   release: Size,
+  moment: Size? = none,  // the frame from which it has to be held
 }
 
-pub type Phase = forming | holding | releasing
+pub type Phase = waiting | forming | holding | releasing
 pub type Outcome = formed | formed_late | never_formed
 
 // How a shape's release ends. A number is the first frame that's no longer the shape's.
-pub type Ending = as_asked | exactly_at(Size)
+pub type Ending = as_asked | cut_at(Size) | exactly_at(Size)
 
 // One shape's part of the clip so far, as the likeness of each frame in each phase.
 pub type Take {
   pub readonly cue: Cue,
   pub readonly ending: Ending,
   pub readonly first: Size,  // its first frame, or until its turn comes, the latest that could be
+  pub readonly waiting: List<Percent> = [],
   pub readonly forming: List<Percent> = [],
   pub readonly holding: List<Percent> = [],
   pub readonly releasing: List<Percent> = [],
@@ -37,33 +39,45 @@ pub type Take {
   claim @forming.size <= @cue.allowance
   claim every i in 0..@forming.size - 1 { @forming[i] < @cue.threshold }
   // A shape isn't let go until it has had its whole hold.
-  claim if @releasing.size > 0 { @holding.size == @cue.hold }
-  claim @holding.size <= @cue.hold and @releasing.size <= @release_length()
+  claim if @releasing.size > 0 { @holding.size == @hold_length() }
+  claim @holding.size <= @hold_length() and @releasing.size <= @release_length()
 
 pub fn Take.frame_count(self) -> Int {
   claim result == @likenesses().size
 
-  @forming.size + @holding.size + @releasing.size
+  @waiting.size + @forming.size + @holding.size + @releasing.size
 }
 
-pub spec fn Take.likenesses(self) -> [Percent] { @forming + @holding + @releasing }
+pub spec fn Take.likenesses(self) -> [Percent] { @waiting + @forming + @holding + @releasing }
 
-// The frames that its release gets, which is only settled once its forming is over.
+pub fn Take.wait_length(self) -> Int {
+  if @cue.moment is some(moment) { moment - @cue.allowance - @first } else { 0 }
+}
+
+// A shape that forms before its moment is held that much longer. So this and the release's length
+// are only settled once the forming is over.
+pub fn Take.hold_length(self) -> Int {
+  if @cue.moment is none { @cue.hold } else { @cue.hold + @cue.allowance - @forming.size }
+}
+
 pub fn Take.release_length(self) -> Int {
-  let_go = @first + @forming.size + @cue.hold
+  let_go = @first + @wait_length() + @forming.size + @hold_length()
   match @ending {
     :as_asked => @cue.release
+    :cut_at(frame) => min(@cue.release, frame - let_go)
     :exactly_at(frame) => frame - let_go
   }
 }
 
 // Returns the phase of the shape's next frame, or none if it has had them all.
 pub fn Take.next_phase(self) -> Phase? {
-  claim (result is none) == (@holding.size == @cue.hold and @releasing.size == @release_length())
+  claim (result is none)
+    == (@holding.size == @hold_length() and @releasing.size == @release_length())
 
+  if @waiting.size < @wait_length() { return :waiting }
   has_passed = @forming.last() is some(likeness) and likeness >= @cue.threshold
   if not has_passed and @forming.size < @cue.allowance { return :forming }
-  if @holding.size < @cue.hold { return :holding }
+  if @holding.size < @hold_length() { return :holding }
   if @releasing.size < @release_length() { return :releasing }
   none
 }
@@ -74,13 +88,14 @@ fn Take.record(edit self, likeness: Percent) {
   claim @likenesses() == (old self).likenesses() + [likeness]
 
   match @next_phase() else panic("the shape has had all its frames") {
+    :waiting => @waiting.push(likeness)
     :forming => @forming.push(likeness)
     :holding => @holding.push(likeness)
     :releasing => @releasing.push(likeness)
   }
 }
 
-// The best likeness that the smoke reached before it was let go.
+// The best likeness that the smoke reached while it was formed or held.
 pub fn Take.best(self) -> Percent {
   claim every likeness in @forming + @holding { likeness <= result }
   claim result == 0 or (@forming + @holding).has(result)
@@ -102,8 +117,8 @@ pub fn Take.outcome(self) -> Outcome {
 // and `frames_in` is its place in its phase. All count from 0.
 pub data Shot { number: Size, shape: Size, phase: Phase, frames_in: Size }
 
-// Returns true for a shape's first frame.
-pub fn Shot.is_first(self) -> Bool { @phase is :forming and @frames_in == 0 }
+// Returns true for a shape's first frame, and for the first of its forming if it waited.
+pub fn Shot.starts_afresh(self) -> Bool { @phase is :waiting | :forming and @frames_in == 0 }
 
 pub type Timeline {
   pub readonly takes: List<Take>,
@@ -129,23 +144,30 @@ pub fn Timeline.new(cues: [Cue], length: Size? = none) -> Timeline {
   claim result.length == 0 and result.takes.size == cues.size
   claim every i, cue in cues { result.takes[i].cue == cue }
 
-  holds = schedule.latest_holds(cues)
+  ready = schedule.ready_frames(cues)
   Timeline {
     takes: List.filled_by(cues.size, i => {
-      Take { cue: cues[i], ending: ending_of(cues, i, length), first: holds[i] - cues[i].allowance }
+      first = if i == 0 { 0 } else { (cues[i].moment else ready[i]) - cues[i].allowance }
+      Take { cue: cues[i], ending: ending_of(cues, i, length), first }
     }),
   }
 }
 
 fn ending_of(cues: [Cue], shape: Size, length: Size?) -> Ending {
-  if shape == cues.size - 1 and length is some(frames) { :exactly_at(frames) } else { :as_asked }
+  if cues.get(shape + 1) is some(next) {
+    if next.moment is some(moment) { return :cut_at(moment - next.allowance) }
+  } else if length is some(frames) {
+    return :exactly_at(frames)
+  }
+
+  :as_asked
 }
 
 // Returns the next frame to make, or none if the clip is over.
 pub fn Timeline.next_shot(self) -> Shot? {
   // The clip doesn't end until every shape has had its whole hold and release.
   claim (result is none) == every each in @takes {
-    each.holding.size == each.cue.hold and each.releasing.size == each.release_length()
+    each.holding.size == each.hold_length() and each.releasing.size == each.release_length()
   }
 
   // A frame goes to the first shape that isn't over.
@@ -156,11 +178,16 @@ pub fn Timeline.next_shot(self) -> Shot? {
       and every i in 0..shot.shape { @takes[i].next_phase() is none }
   }
 
-  claim if result is some(shot) { shot.is_first() == (@takes[shot.shape].frame_count() == 0) }
+  claim if result is some(shot) {
+    shot.starts_afresh()
+      == (@takes[shot.shape].frame_count() == 0
+        or shot.phase is :forming and @takes[shot.shape].forming.is_empty())
+  }
 
   current = try @takes.get(@current)
   phase = current.next_phase() else panic("the current shape isn't over")
   frames_in = match phase {
+    :waiting => current.waiting.size
     :forming => current.forming.size
     :holding => current.holding.size
     :releasing => current.releasing.size

@@ -45,6 +45,25 @@ test "a length cuts or stretches the last release, and no other" {
   expect letters(play([ship, ship], [80], 11).1) == "fhhrfffhhrr"
 }
 
+test "a shape with a moment waits, and is held longer if it forms early" {
+  due = Cue { ..ship, moment: 5 }
+  expect letters(play([due], []).1) == "wwfffhhr"
+  expect letters(play([due], [0, 0, 80]).1) == "wwfhhhhr"
+}
+
+test "the release before a moment is cut short, or runs in full before the wait" {
+  slow = Cue { ..ship, release: 2 }
+  expect letters(play([slow, Cue { ..ship, moment: 8 }], []).1) == "fffhhfffhhr"
+  expect letters(play([slow, Cue { ..ship, moment: 9 }], []).1) == "fffhhrfffhhr"
+  expect letters(play([slow, Cue { ..ship, moment: 9 }], [80]).1) == "fhhrrwfffhhr"
+}
+
+test "a likeness in a wait doesn't count" {
+  (timeline, shots) = play([Cue { ..ship, moment: 5 }], [99, 99, 10])
+  expect letters(shots) == "wwfffhhr"
+  expect timeline.takes[0].outcome() == :never_formed and timeline.takes[0].best() == 10
+}
+
 type Few = Int where 1 <= it <= 4
 data SmallCue { threshold: Percent, allowance: Few, hold: Few, release: Few }
 
