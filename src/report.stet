@@ -31,10 +31,13 @@ spec fn ever_passed(each: Take) -> Bool {
 
 fn seconds(frames: Int, fps: FrameRate) -> Text { "{(F64(frames) / F64(fps)).to_fixed(2)} s" }
 
+// Only a story that has a moment gets this column.
+const wait_column = 3
+
 fn shape_table(takes: [Take], fps: FrameRate) -> Text {
   var rows: List<List<Text>> = [
     [
-      "shape", "starts", "first", "forming", "hold", "release", "frames", "best", "needed",
+      "shape", "starts", "first", "wait", "forming", "hold", "release", "frames", "best", "needed",
       "outcome",
     ],
   ]
@@ -44,6 +47,7 @@ fn shape_table(takes: [Take], fps: FrameRate) -> Text {
       each.cue.name,
       seconds(first, fps),
       "{first}",
+      "{each.waiting.size}",
       "{each.forming.size}",
       "{each.holding.size}",
       "{each.releasing.size}",
@@ -56,17 +60,13 @@ fn shape_table(takes: [Take], fps: FrameRate) -> Text {
     first += each.frame_count()
   }
 
-  unicode.format_table(rows, [
-    :left,
-    :right,
-    :right,
-    :right,
-    :right,
-    :right,
-    :right,
-    :right,
-    :right,
-  ])
+  if takes.all(each => each.cue.moment is none) {
+    for edit row in rows { _ = row.remove(wait_column) }
+  }
+
+  // The columns between the name and the outcome are numbers.
+  alignments = [unicode.Align.left] + List.filled(rows[0].size - 2, unicode.Align.right)
+  unicode.format_table(rows, alignments)
 }
 
 // The report's last lines, for these shapes that never formed.

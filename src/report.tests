@@ -108,3 +108,16 @@ test "the log gives a wait's frames to the shape that's waiting" {
   expect likeness_log(clip_with_wait()).lines()[3..7]
     == ["2,1,release,30", "3,2,wait,99", "4,2,wait,12", "5,2,forming,80"]
 }
+
+test "with a moment, the table has a wait column, and gives the frames that were really used" {
+  expect timing(clip_with_wait(), 10) == """
+    10 frames at 10 fps, 1.00 s
+
+    shape  starts  first  wait  forming  hold  release  frames  best  needed  outcome
+    ship   0.00 s      0     0        1     1        1       3   90%     80%  formed
+    whale  0.30 s      3     2        1     2        2       7   82%     80%  formed
+
+    Every shape formed.
+
+    """
+}

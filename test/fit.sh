@@ -1,0 +1,80 @@
+#!/bin/sh
+# Runs short stories that have moments or a length, at their real size. The square is at the pipe,
+# so it forms at once, and the other shapes are too far off to form.
+set -eu
+
+times='"allowance": 0.25, "hold": 0.25'
+ship='"name": "ship", "outline": "M560 40h40v40h-40z", '$times
+gull='"name": "gull", "outline": "M560 40h40v40h-40z", '$times
+whale='"name": "whale", "outline": "M500 20h60v40h-60z", '$times
+square='"name": "square", "outline": "M60 340h80v80h-80z", "hold": 0.25, "threshold": 1'
+still='"source": {"x": 100, "y": 400}'
+
+# Takes the settings and the shapes, and compares their report with standard input.
+expect_report() {
+  printf '{%s, "shapes": [%s]}' "$1" "$2" > story.json
+  "$PROGRAM" story.json clip > report
+  diff - report
+  test "$(ls clip/*.ppm | wc -l)" -eq "$(awk 'NR == 1 { print $1 }' report)"
+}
+
+# Takes the settings, the shapes and the message.
+expect_refused() {
+  printf '{%s, "shapes": [%s]}' "$1" "$2" > story.json
+  status=0
+  "$PROGRAM" story.json refused 2> message || status=$?
+  test "$status" -eq 2
+  test "$(cat message)" = "smoke: $3"
+  test ! -e refused
+}
+
+expect_report "$still" '{'"$ship"', "at": 1, "release": 0.25}, {'"$whale"', "release": 0}' <<'END'
+48 frames at 24 fps, 2.00 s
+
+shape  starts  first  wait  forming  hold  release  frames  best  needed  outcome
+ship   0.00 s      0    18        6     6        6      36    0%     75%  never formed
+whale  1.50 s     36     0        6     6        0      12    0%     75%  never formed
+
+Never formed: ship
+Never formed: whale
+END
+
+expect_report "$still"', "length": 1' '{'"$square"', "allowance": 0.5, "at": 0.5}' <<'END'
+24 frames at 24 fps, 1.00 s
+
+shape   starts  first  wait  forming  hold  release  frames  best  needed  outcome
+square  0.00 s      0     0        1    17        6      24   54%      1%  formed
+
+Every shape formed.
+END
+
+expect_report "$still"', "length": 1.75' \
+  '{'"$ship"'}, {'"$whale"', "at": 1}, {'"$gull"', "at": 1.5}' <<'END'
+42 frames at 24 fps, 1.75 s
+
+shape  starts  first  wait  forming  hold  release  frames  best  needed  outcome
+ship   0.00 s      0     0        6     6        6      18    0%     75%  never formed
+whale  0.75 s     18     0        6     6        0      12    0%     75%  never formed
+gull   1.25 s     30     0        6     6        0      12    0%     75%  never formed
+
+Never formed: ship
+Never formed: whale
+Never formed: gull
+END
+
+expect_report "$still"', "length": 2' \
+  '{'"$square"', "allowance": 0.25, "release": 0.25}, {'"$whale"', "at": 1.01, "release": 0}' <<'END'
+48 frames at 24 fps, 2.00 s
+
+shape   starts  first  wait  forming  hold  release  frames  best  needed  outcome
+square  0.00 s      0     0        1     6        6      13   24%      1%  formed
+whale   0.54 s     13     5        6     6       18      35    0%     75%  never formed
+
+Never formed: whale
+END
+
+expect_refused "$still"', "length": 0.5' \
+  '{'"$square"', "allowance": 0.25, "release": 0.5}, {'"$ship"'}, {'"$whale"', "at": 1.7}' \
+  "whale can't be ready before frame 42"
+
+expect_refused "$still"', "length": 1.2' '{'"$ship"', "at": 1}' 'the clip needs at least 30 frames'
