@@ -90,3 +90,72 @@ test "the shots match a plain reading of the spec" (small: List<SmallCue>, seen:
   expect shots == expected
   expect timeline.length == expected.size
 }
+
+// Lays out a clip by the ticket's words. A release that would run on too long is taken back again.
+// Fails with the first misfit, if more than a release would have to go.
+fn plain_shots(cues: [Cue], length: Size?, seen: [Percent]) -> List<Shot> {
+  var shots = List<Shot>()
+  for shape, cue in cues {
+    if cue.moment is some(moment) {
+      while shots.size > moment - cue.allowance and ends_in_release(shots) { _ = shots.pop() }
+      if shots.size > moment - cue.allowance {
+        fail schedule.Misfit.too_soon(cue.name, shots.size + cue.allowance)
+      }
+
+      while shots.size < moment - cue.allowance { add_shot(edit shots, shape, :waiting) }
+    }
+
+    for _ in 0..cue.allowance {
+      add_shot(edit shots, shape, :forming)
+      if (seen.get(shots.size - 1) else 0) >= cue.threshold { break }
+    }
+
+    last_held = (cue.moment else shots.size) + cue.hold - 1
+    while shots.size <= last_held { add_shot(edit shots, shape, :holding) }
+    for _ in 0..cue.release { add_shot(edit shots, shape, :releasing) }
+  }
+
+  if length is some(frames) {
+    while shots.size > frames and ends_in_release(shots) { _ = shots.pop() }
+    if shots.size > frames { fail schedule.Misfit.too_short(shots.size) }
+    while shots.size < frames { add_shot(edit shots, cues.size - 1, :releasing) }
+  }
+
+  shots
+}
+
+fn ends_in_release(shots: [Shot]) -> Bool { shots.last()?.phase == :releasing }
+
+fn add_shot(edit shots: List<Shot>, shape: Size, phase: Phase) {
+  frames_in = shots.count(shot => shot.shape == shape and shot.phase == phase)
+  shots.push(Shot { number: shots.size, shape, phase, frames_in })
+}
+
+// A moment or a length is this much more than 7 frames for each shape before it, which may not fit.
+type Slack = Int where 0 <= it <= 12
+data TimedCue { allowance: Few, hold: Few, release: Few, slack: Slack? }
+
+test "moments and a length match a plain reading of the ticket" (
+  timed: [TimedCue; 4],
+  count: Few,
+  slack: Slack?,
+  passes: [Bool; 40],
+) {
+  cues = List.filled_by(count, i => {
+    TimedCue { allowance, hold, release, .. } = timed[i]
+    moment: Size? = timed[i].slack.map(frames => Size(7 * i + frames))
+    Cue { name: "{i}", threshold: 50, allowance, hold, release: release - 1, moment }
+  })
+
+  length: Size? = slack.map(frames => Size(7 * count + frames))
+  _ = plain_shots(cues, length, []) catch misfit {
+    expect schedule.first_misfit(cues, length) == misfit
+    return
+  }
+
+  expect schedule.first_misfit(cues, length) is none
+  seen = passes.map(is_passing => Percent(if is_passing { 50 } else { 49 }))
+  (timeline, shots) = play(cues, seen, length)
+  expect shots == plain_shots(cues, length, seen)
+  expect timeline.length == shots.size
+}
