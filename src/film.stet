@@ -60,8 +60,11 @@ pub fn shoot(tale: Story, folder: io.Folder) -> Timeline uses files {
     }
   }
 
-  // Smoke is only ever puffed at the story's source.
-  claim before Smoke.puff(_, at, radius, _) { stage.is_at_source(tale, at, radius) }
+  // A frame's smoke is only puffed where the pipe has been since the frame before.
+  claim before Smoke.puff(_, at, radius, _) {
+    (frame, fps) = (output.save_frame.calls.size, F64(tale.fps))
+    stage.is_at_source(tale, F64(frame - 1) / fps, F64(frame) / fps, at, radius)
+  }
 
   // The clip depends on nothing but the story: it reads no file, clock or random number.
   claim never uses files except [output.save_frame]

@@ -9,6 +9,7 @@ import ./flow { Flow, gradient }
 import ./likeness
 import ./parts
 import ./picture
+import ./pipe { Interval }
 import ./smoke { Smoke }
 import ./steering { Guide }
 import ./story { Story }
@@ -36,6 +37,7 @@ pub type Stage {
   guide: Guide,
   in_view: Field,
   steps_taken: Int = 0,
+  pub readonly frame: Size = 0,                       // the number of the latest
   pub readonly aim: ProofOnly<Size> = proof_only(0),  // the shape that the guide is for
 }
   // The guide has that shape's own outline and parts.
@@ -65,7 +67,11 @@ fn Stage.steps_per_frame(self) -> Int { min_steps_per_second.ceil_div(@tale.fps)
 fn Stage.step_seconds(self) -> F32 { 1.0 / F32(@tale.fps * @steps_per_frame()) }
 fn Stage.time(self) -> F32 { F32(@steps_taken) * @step_seconds() }
 fn Stage.length(self) -> F32 { F32(@tale.layout.resolution) }
-fn Stage.source(self) -> Vec2 { @tale.layout.to_grid(@tale.source).to_f32() }
+
+// Where the pipe is on the grid, at a time in the clip.
+fn pipe_at(tale: Story, time: F64) -> Vec2 {
+  tale.layout.to_grid(tale.source.place_at(time)).to_f32()
+}
 
 // The room's drafts are eddies that drift slowly upward. They follow this field's contours.
 fn Stage.drafts(self) -> Field {
@@ -81,28 +87,32 @@ fn Stage.drafts(self) -> Field {
   })
 }
 
-// A puff may reach 4% of the picture's longer side from the source, or one cell.
-pub spec fn is_at_source(tale: Story, at: Vec2, radius: F32) -> Bool {
-  identical(at, tale.layout.to_grid(tale.source).to_f32())
-    and not (radius > max(0.04 * F32(tale.layout.resolution), 1.0))
+// A puff may reach 4% of the picture's longer side from the pipe, or one cell. It's centered where
+// the pipe is at some time from `from` to `to`.
+pub spec fn is_at_source(tale: Story, from: F64, to: F64, at: Vec2, radius: F32) -> Bool {
+  not (radius > max(0.04 * F32(tale.layout.resolution), 1.0)) and any time: F64 {
+    from <= time <= to and identical(at, tale.layout.to_grid(tale.source.place_at(time)).to_f32())
+  }
 }
 
 // The pipe smolders by itself, and gives larger puffs while the shape needs smoke. Returns the
 // puff's radius, in cells.
-fn Stage.puff(edit self) -> F32 {
-  claim before Smoke.puff(_, at, radius, _) { is_at_source(old @tale, at, radius) }
+fn Stage.puff(edit self, during: Interval) -> F32 {
+  claim before Smoke.puff(_, at, radius, _) {
+    is_at_source(old @tale, during.from, during.to, at, radius)
+  }
 
   hunger = @guide.hunger(@smoke.amount())
   breath = 1.0 + 0.8 * (9.0 * @time()).sin()
   rate = idle_puff * (1.0 - 0.8 * @guide.grip) + full_puff * hunger * breath
   radius = max(source_radius * (1.0 + hunger) * @length(), 1.0)
-  @smoke.puff(@source(), radius, rate * @step_seconds())
+  @smoke.puff(pipe_at(@tale, during.to), radius, rate * @step_seconds())
   radius
 }
 
 // As the guide takes hold, its force takes the place of the smoke's own lift.
-fn Stage.forces(self, density: Field, puff_radius: F32) -> Flow {
-  (length, source, grip) = (@length(), @source(), @guide.grip)
+fn Stage.forces(self, density: Field, source: Vec2, puff_radius: F32) -> Flow {
+  (length, grip) = (@length(), @guide.grip)
   wind = @air.wind()
   spin = air.confinement(wind)
   drafts = @drafts()
@@ -140,7 +150,7 @@ fn Stage.move_smoke(edit self) {
   @smoke.disperse(seconds * (2.0 + 10.0 * @guide.focus), kept)
 }
 
-fn Stage.step(edit self, phase: Phase) {
+fn Stage.step(edit self, phase: Phase, during: Interval) {
   seconds = @step_seconds()
   match phase {
     :waiting => @guide.idle()
@@ -149,10 +159,10 @@ fn Stage.step(edit self, phase: Phase) {
     :releasing => @guide.loosen(seconds)
   }
 
-  puff_radius = @puff()
+  puff_radius = @puff(during)
   density = @smoke.coarse()
   @guide.observe(density, @time())
-  @air.step(seconds, @forces(density, puff_radius), drag)
+  @air.step(seconds, @forces(density, pipe_at(@tale, during.to), puff_radius), drag)
   @move_smoke()
   @steps_taken += 1
 }
@@ -181,7 +191,7 @@ pub fn Stage.advance(edit self, shot: Shot) -> Percent {
   claim before Guide.hold(_) { shot.phase is :holding }
 
   // However soon a hold begins, all of it is steered at full strength.
-  claim before Stage.forces(room, _, _) {
+  claim before Stage.forces(room, _, _, _) {
     if shot.phase is :holding { room.guide.grip == 1.0 and room.guide.focus == 1.0 }
   }
 
@@ -194,8 +204,12 @@ pub fn Stage.advance(edit self, shot: Shot) -> Percent {
     @aim = proof_only(shot.shape)
   }
 
-  for _ in 0..@steps_per_frame() { @step(shot.phase) }
+  @frame = shot.number
+  (during, steps) = (Interval.of_frame(shot.number, @tale.fps), @steps_per_frame())
+  for step in 0..steps { @step(shot.phase, during.piece(step, steps)) }
   likeness.measure(@smoke.coarse(), @guide.shape, @guide.parts, @in_view)
 }
 
-pub fn Stage.picture(self) -> List<u8> { picture.paint(@smoke, @tale.layout, @source()) }
+fn Stage.ember(self) -> Vec2 { pipe_at(@tale, F64(@frame) / F64(@tale.fps)) }
+
+pub fn Stage.picture(self) -> List<u8> { picture.paint(@smoke, @tale.layout, @ember()) }

@@ -1,6 +1,7 @@
 import vectors
 import ./layout
 import ./outline
+import ./pipe { Pipe, Waypoint }
 import ./story { FrameRate }
 
 // A small, coarse story. Neither shape is above the source, or overlaps the other.
@@ -14,6 +15,8 @@ const small_file = `
 fn small_stage(seed: u16 = 0, fps: FrameRate = 24) -> Stage {
   Stage.new(Story { ..story.parse(small_file), seed, fps })
 }
+
+fn resting_at(place: outline.Point) -> Pipe { Pipe { waypoints: [Waypoint { time: 0.0, place }] } }
 
 // Returns the last frame's likeness.
 fn Stage.play(edit self, shape: Size, phase: Phase, frames: Int) -> Percent {
@@ -107,9 +110,13 @@ fn hurried_story(first_outline: Str) -> Story {
 
 test "with the pipe out of the room, no smoke is ever made or painted" {
   set_time_limit(120s)
-  tale = Story { ..hurried_story(each(one_part, two_parts)), source: vectors.vec2(-99.0, 22.0) }
+  tale = Story {
+    ..hurried_story(each(one_part, two_parts)),
+    source: resting_at(vectors.vec2(-99.0, 22.0)),
+  }
+
   var stage = Stage.new(tale)
-  empty_room = picture.paint(Smoke.new(32, 32), tale.layout, stage.source())
+  empty_room = picture.paint(Smoke.new(32, 32), tale.layout, stage.ember())
   for frames_in, phase in hurried_phases() {
     expect stage.advance(Shot { number: 0, shape: 0, phase, frames_in }) == 0
     expect stage.smoke.amount() == 0.0
@@ -137,8 +144,8 @@ test "after the pipe's puff, a step adds no smoke, and moves none past the next 
       :releasing => puffed.guide.loosen(seconds)
     }
 
-    _ = puffed.puff()
-    stage.step(phase)
+    _ = puffed.puff(Interval.of_frame(0, 72))
+    stage.step(phase, Interval.of_frame(0, 72))
 
     expect stage.smoke.amount() <= puffed.smoke.amount() * 1.00001
     (earlier, later) = (puffed.smoke.coarse(), stage.smoke.coarse())
@@ -182,7 +189,7 @@ test "odd pictures, sources and shapes leave the smoke finite" (
     layout: layout.Layout.new(width, height, 16),
     fps: 72,
     seed,
-    source: vectors.vec2(F64(width * across), F64(height * down)) / 255.0,
+    source: resting_at(vectors.vec2(F64(width * across), F64(height * down)) / 255.0),
     cues: [timeline.Cue { name: "", threshold: 75, allowance: 1, hold: 1, release: 0 }],
     outlines: [outline.parse("M0 0h{size}v{size}z")],
   }
@@ -298,4 +305,56 @@ test "a shape forms after a wait just as it would after a release" {
   _ = waited.play(1, :waiting, 6)
   expect waited.play(1, :forming, 6) == released.play(1, :forming, 6)
   expect waited.picture() == released.picture()
+}
+
+// The small story, with a pipe that goes through these places. Each is a time, an x and a y.
+fn moving_stage(places: [(F64, F64, F64)], fps: FrameRate) -> Stage {
+  waypoints = places.map(((time, x, y)) => Waypoint { time, place: vectors.vec2(x, y) })
+  Stage.new(Story { ..story.parse(small_file), fps, source: Pipe { waypoints } })
+}
+
+fn Stage.make_frame(edit self, number: Size, phase: Phase = :waiting) {
+  _ = @advance(Shot { number, shape: 0, phase, frames_in: number })
+}
+
+// The pixel with the most red for its blue.
+fn ember_pixel(file: [u8]) -> (Int, Int) {
+  warmth = file["P6\n24 24\n255\n".size..].chunks(3).map(pixel => Int(pixel[0]) - Int(pixel[2]))
+  warmest = warmth.find_max_by(level => level) else panic("there are pixels")
+  (warmest % 24, warmest / 24)
+}
+
+test "a frame shows the ember where the pipe is at that frame's own time" {
+  var stage = moving_stage([(0.05, 2.5, 20.5), (0.35, 20.5, 8.5)], 10)
+  for number, expected in [(2, 20), (5, 18), (11, 14), (17, 10), (20, 8), (20, 8)] {
+    stage.make_frame(number)
+    expect ember_pixel(stage.picture()) == expected
+  }
+}
+
+test "a pipe that rests acts just like a source that's one place, until it moves" {
+  var still = small_stage(fps: 10)
+  var stage =
+    moving_stage([(0.11, 6.0, 22.0), (0.23, 6.0, 22.0), (0.3, 6.0, 22.0), (1.0, 9.0, 9.0)], 10)
+  for number in 0..5 {
+    still.make_frame(number, :forming)
+    stage.make_frame(number, :forming)
+    expect (stage.smoke.density == still.smoke.density) == (number <= 3)
+    expect (stage.picture() == still.picture()) == (number <= 3)
+  }
+}
+
+test "earlier smoke stays behind when the pipe moves" {
+  var stage = moving_stage([(0.25, 4.0, 20.0), (0.26, 20.0, 20.0)], 24)
+  for number in 0..=6 { stage.make_frame(number) }
+  earlier = stage.smoke.amount()
+  for number in 7..=9 { stage.make_frame(number) }
+  density = stage.smoke.coarse()
+  var left = F32(0)
+  for i, cell in density.cells {
+    if i % density.width < 12 { left += cell }
+  }
+
+  expect left.is_near(earlier, 0.15 * earlier)
+  expect stage.smoke.amount() - left > 0.3 * earlier
 }

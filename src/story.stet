@@ -2,7 +2,8 @@
 import json { Json }
 import vectors { vec2 }
 import ./layout { Layout, Pixels, Resolution }
-import ./outline { Outline, Point }
+import ./outline { Outline }
+import ./pipe { Pipe, Waypoint }
 import ./schedule { Misfit }
 import ./timeline { Cue, FrameCount, Percent }
 
@@ -16,8 +17,10 @@ fn is_name(text: Str) -> Bool {
   not text.is_blank() and not text.chars.any(char => char < ' ' or char.is_unsafe_to_print())
 }
 
-// These three are the file as it's written.
-data Source is Json { x: F64, y: F64 }
+// These are the file as it's written.
+data Place is Json { x: F64, y: F64 }
+data TimedPlace is Json { at: SecondsOrZero, x: F64, y: F64 }
+type Source = resting(Place) | moving(List<TimedPlace>)
 
 data Shape {
   name: Name,
@@ -40,6 +43,7 @@ data StoryFile {
   shapes: List<Shape>,
 }
 
+Source is Json { tag = :untagged }
 Shape is Json { null_is_none = false }
 StoryFile is Json { null_is_none = false }
 
@@ -50,7 +54,7 @@ pub data Story {
   fps: FrameRate,
   seed: u16,
   length: Size? = none,  // in frames
-  source: Point,
+  source: Pipe,
   cues: List<Cue>,
   outlines: List<Outline>,
 } where cues.size == outlines.size and cues.size > 0 and schedule.first_misfit(cues, length) is none
@@ -108,6 +112,39 @@ fn Shape.drawn(self, grid: Layout) -> Outline {
   drawn
 }
 
+// The pipe has just the file's places and times.
+spec fn Source.is_followed_by(self, way: Pipe) -> Bool {
+  match self {
+    :resting(place) =>
+      way.waypoints.size == 1 and identical(way.waypoints[0].place, vec2(place.x, place.y))
+    :moving(places) => way.waypoints.size == places.size and every i, each in places {
+      identical(way.waypoints[i], Waypoint { time: each.at, place: vec2(each.x, each.y) })
+    }
+  }
+}
+
+fn Source.pipe(self, width: Pixels, height: Pixels) -> Pipe {
+  claim if succeeds { @is_followed_by(result) }
+
+  waypoints: List<Waypoint> = match self {
+    :resting(place) => [Waypoint { time: 0.0, place: vec2(place.x, place.y) }]
+    :moving(places) => places.map(each => Waypoint { time: each.at, place: vec2(each.x, each.y) })
+  }
+
+  if waypoints.is_empty() { fail Mistake { message: "the source has no places" } }
+  if not pipe.times_increase(waypoints) {
+    fail Mistake { message: "the source's times don't increase" }
+  }
+
+  for each in waypoints {
+    if not (0.0 <= each.place.x <= F64(width) and 0.0 <= each.place.y <= F64(height)) {
+      fail Mistake { message: "the source is outside the picture" }
+    }
+  }
+
+  Pipe { waypoints }
+}
+
 fn describe(misfit: Misfit) -> Text {
   match misfit {
     :too_soon(name, ready) => "{name} can't be ready before frame {ready}"
@@ -131,18 +168,14 @@ pub fn parse(text: [u8]) -> Story uses nothing {
 
   // Its source and its picture are the file's too.
   claim if succeeds and json.decode_strict<StoryFile>(text) returns written {
-    identical(result.source.x, written.source.x)
-      and identical(result.source.y, written.source.y)
+    written.source.is_followed_by(result.source)
       and result.layout.width == written.width
       and result.layout.height == written.height
   }
 
   file = json.decode_strict<StoryFile>(text) catch e { fail Mistake { message: "{e}" } }
   if file.shapes.is_empty() { fail Mistake { message: "there are no shapes" } }
-  if not (0.0 <= file.source.x <= F64(file.width) and 0.0 <= file.source.y <= F64(file.height)) {
-    fail Mistake { message: "the source is outside the picture" }
-  }
-
+  source = file.source.pipe(file.width, file.height)
   grid = Layout.new(file.width, file.height, file.grid)
   outlines = file.shapes.map(shape => shape.drawn(grid))
   cues = file.shapes.map(shape => shape.cue(file.fps))
@@ -151,13 +184,5 @@ pub fn parse(text: [u8]) -> Story uses nothing {
     fail Mistake { message: describe(misfit) }
   }
 
-  Story {
-    layout: grid,
-    fps: file.fps,
-    seed: file.seed,
-    length,
-    source: vec2(file.source.x, file.source.y),
-    cues,
-    outlines,
-  }
+  Story { layout: grid, fps: file.fps, seed: file.seed, length, source, cues, outlines }
 }

@@ -41,7 +41,8 @@ test "every setting reaches the story" {
     `)
   expect story.cues == [Cue { name: "ship", threshold: 50, allowance: 30, hold: 10, release: 5 }]
   expect (story.layout.width, story.layout.height, story.layout.resolution) == (90, 70, 32)
-  expect (story.fps, story.seed, story.source.x, story.source.y) == (10, 7, 9.0, 60.0)
+  expect (story.fps, story.seed) == (10, 7)
+  expect story.source.waypoints.map(each => each.place) == [vec2(9.0, 60.0)]
 }
 
 test "a bad outline is reported by its shape's name" {
@@ -91,4 +92,29 @@ test "a moment is rounded like other times, and refused if the shape can't be re
   expect mistake(`"hold"`, `"at": ` + each("-1", "86400.1", `"NaN"`) + `, "hold"`)
     == `"shapes[1].at": must be from 0 seconds to a day`
   expect mistake(`"hold"`, `"at": null, "hold"`).starts_with(`"shapes[1].at": `)
+}
+
+const one_place = `{"x": 9, "y": 470}`
+const two_places = `[{"at": 0.01, "x": 0, "y": 480}, {"at": 86400, "x": 640, "y": 0}]`
+
+// Returns what's wrong with the sample, if it has those two places after an edit.
+fn source_mistake(from: Str, to: Str) -> Text { mistake(one_place, two_places.replace(from, to)) }
+
+test "a source may be a list of places, whose times aren't rounded" {
+  expect parse(sample.replace(one_place, two_places)).source.waypoints == [
+    Waypoint { time: 0.01, place: vec2(0.0, 480.0) },
+    Waypoint { time: 86_400.0, place: vec2(640.0, 0.0) },
+  ]
+}
+
+test "a bad list of places is refused, with a message that names the source" {
+  expect mistake(one_place, "[]") == "the source has no places"
+  expect source_mistake("86400", each("0.01", "0")) == "the source's times don't increase"
+  expect source_mistake(each(" 640", " 480"), each("641", "-1", `"NaN"`))
+    == "the source is outside the picture"
+  expect source_mistake("86400", each("86400.1", "-1", `"NaN"`))
+    == `"source[1].at": must be from 0 seconds to a day`
+  expect source_mistake(`"at": 0.01, `, "") == `"source[0].at": is needed`
+  expect mistake(one_place, each("7", "null", "[7]", `{"at": 0, "x": 9, "y": 9}`))
+    .contains("source")
 }

@@ -1,6 +1,6 @@
 #!/bin/sh
-# Runs short stories that have moments or a length, at their real size. The square is at the pipe,
-# so it forms at once, and the other shapes are too far off to form.
+# Runs short stories that have moments, a length or a moving pipe, at their real size. The square is
+# at the pipe, so it forms at once, and the other shapes are too far off to form.
 set -eu
 
 times='"allowance": 0.25, "hold": 0.25'
@@ -73,8 +73,22 @@ whale   0.54 s     13     5        6     6       18      35    0%     75%  never
 Never formed: whale
 END
 
+moving='"source": [{"at": 0.5, "x": 100, "y": 400}, {"at": 0.75, "x": 40, "y": 440},
+  {"at": 60, "x": 300, "y": 460}]'
+expect_report "$moving"', "length": 1' '{'"$square"', "allowance": 0.25, "release": 0}' <<'END'
+24 frames at 24 fps, 1.00 s
+
+shape   starts  first  forming  hold  release  frames  best  needed  outcome
+square  0.00 s      0        1     6       17      24   24%      1%  formed
+
+Every shape formed.
+END
+
 expect_refused "$still"', "length": 0.5' \
   '{'"$square"', "allowance": 0.25, "release": 0.5}, {'"$ship"'}, {'"$whale"', "at": 1.7}' \
   "whale can't be ready before frame 42"
 
 expect_refused "$still"', "length": 1.2' '{'"$ship"', "at": 1}' 'the clip needs at least 30 frames'
+
+expect_refused '"source": [{"at": 1, "x": 100, "y": 400}, {"at": 1, "x": 200, "y": 400}]' \
+  '{'"$ship"'}' "the source's times don't increase"

@@ -1,0 +1,42 @@
+// Says where the pipe is at each time. Places are in pixels, and times are in seconds.
+import ./outline { Point }
+
+pub data Waypoint { time: F64, place: Point }
+
+pub data Pipe { waypoints: List<Waypoint> } where waypoints.size > 0 and times_increase(waypoints)
+
+pub fn times_increase(waypoints: [Waypoint]) -> Bool {
+  for i in 1..waypoints.size {
+    if not (waypoints[i - 1].time < waypoints[i].time) { return false }
+  }
+
+  true
+}
+
+// The number of waypoints that the pipe has reached by this time.
+fn Pipe.reached(self, time: F64) -> Size { @waypoints.partition_point(each => each.time <= time) }
+
+// It goes straight from each waypoint to the next, and rests before the first and after the last.
+pub fn Pipe.place_at(self, time: F64) -> Point {
+  reached = @reached(time)
+  if reached == 0 { return @waypoints[0].place }
+  from = @waypoints[reached - 1]
+  to = @waypoints.get(reached) else return from.place
+  from.place.mix(to.place, (time - from.time) / (to.time - from.time))
+}
+
+// A stretch of time, such as a frame or a step of the simulation.
+pub data Interval { from: F64, to: F64 }
+
+// The time from the frame before to this one.
+pub fn Interval.of_frame(number: Size, fps: Int) -> Interval {
+  Interval { from: F64(number - 1) / F64(fps), to: F64(number) / F64(fps) }
+}
+
+// The time that's this share of the way through. Rounding can't take it past the end.
+fn Interval.at(self, share: F64) -> F64 { min(@from + (@to - @from) * share, @to) }
+
+// Returns one of `count` equal pieces.
+pub fn Interval.piece(self, index: Int, count: Int) -> Interval {
+  Interval { from: @at(F64(index) / F64(count)), to: @at(F64(index + 1) / F64(count)) }
+}
