@@ -40,3 +40,30 @@ fn Interval.at(self, share: F64) -> F64 { min(@from + (@to - @from) * share, @to
 pub fn Interval.piece(self, index: Int, count: Int) -> Interval {
   Interval { from: @at(F64(index) / F64(count)), to: @at(F64(index + 1) / F64(count)) }
 }
+
+// A share of some smoke, and when it leaves the pipe.
+pub data Puff { time: F64, share: F64 }
+
+// Spreads an interval's smoke evenly over its time, in puffs that are at most `spacing` apart along
+// the pipe's way. So a fast pipe leaves a trail, and not a row of dots.
+pub fn Pipe.puffs(self, during: Interval, spacing: F64) -> List<Puff> {
+  passed = @waypoints[@reached(during.from)..@reached(during.to)]
+  turns = [during.from] + passed.map(each => each.time) + [during.to]
+  places = turns.map(time => @place_at(time))
+
+  // Several puffs in one place would round differently from a source that never moves.
+  if places.all(place => place == places[0]) { return [Puff { time: during.to, share: 1.0 }] }
+
+  var puffs = List<Puff>()
+  for i in 1..turns.size {
+    leg = Interval { from: turns[i - 1], to: turns[i] }
+    gaps = (places[i] - places[i - 1]).length() / spacing
+    count = 1 + (gaps.floor().to_int() else panic("the places are in the picture"))
+    share = (leg.to - leg.from) / (during.to - during.from) / F64(count)
+    for index in 0..count {
+      puffs.push(Puff { time: leg.at((F64(index) + 0.5) / F64(count)), share })
+    }
+  }
+
+  puffs
+}

@@ -33,3 +33,39 @@ test "times that are as close as can be still give a place" {
   pipe = through([(0.0, 1.0, 2.0), (5.0e-324, 3.0, 4.0)])
   expect pipe.place_at(0.0) == vec2(1.0, 2.0) and pipe.place_at(5.0e-324) == vec2(3.0, 4.0)
 }
+
+test "a pipe that rests gives one whole puff, even as it passes a waypoint" {
+  pipe = through([(1.0, 5.0, 5.0), (2.0, 5.0, 5.0), (3.0, 9.0, 9.0)])
+  expect pipe.puffs(Interval { from: 0.5, to: 2.0 }, 1.0) == [Puff { time: 2.0, share: 1.0 }]
+}
+
+data Leg { hundredths: u8, x: u8, y: u8 }
+
+test "puffs share out the smoke by time, and leave no gap along the way" (
+  legs: [Leg; 5],
+  frame: u8,
+) {
+  var points = List<(F64, F64, F64)>(), time = 0.0
+  for leg in legs {
+    time += (F64(leg.hundredths) + 1.0) / 100.0
+    points.push((time, F64(leg.x), F64(leg.y)))
+  }
+
+  pipe = through(points)
+  during = Interval.of_frame(frame % 8, 1)
+  puffs = pipe.puffs(during, 8.0)
+  expect puffs.sum(puff => puff.share).is_near(1.0, 1.0e-9)
+  expect puffs.all(puff => during.from <= puff.time <= during.to and puff.share >= 0.0)
+
+  // The pipe is never far from a puff, and the smoke's middle is its own average place.
+  places = puffs.map(puff => pipe.place_at(puff.time))
+  var offset = vec2(0.0, 0.0)
+  for tick in 0..100 {
+    here = pipe.place_at(during.from + (F64(tick) + 0.5) / 100.0)
+    expect places.any(place => (place - here).length() <= 4.001)
+    offset += here / 100.0
+  }
+
+  for i, puff in puffs { offset -= places[i] * puff.share }
+  expect offset.length() < 1.0e-6
+}

@@ -106,7 +106,11 @@ fn Stage.puff(edit self, during: Interval) -> F32 {
   breath = 1.0 + 0.8 * (9.0 * @time()).sin()
   rate = idle_puff * (1.0 - 0.8 * @guide.grip) + full_puff * hunger * breath
   radius = max(source_radius * (1.0 + hunger) * @length(), 1.0)
-  @smoke.puff(pipe_at(@tale, during.to), radius, rate * @step_seconds())
+  spacing = 0.5 * F64(radius) / @tale.layout.cells_per_pixel()
+  for each in @tale.source.puffs(during, spacing) {
+    @smoke.puff(pipe_at(@tale, each.time), radius, rate * @step_seconds() * F32(each.share))
+  }
+
   radius
 }
 

@@ -358,3 +358,37 @@ test "earlier smoke stays behind when the pipe moves" {
   expect left.is_near(earlier, 0.15 * earlier)
   expect stage.smoke.amount() - left > 0.3 * earlier
 }
+
+test "a frame's smoke is an unbroken trail along the pipe's way, and is nowhere else" {
+  // In the first step of frame 1, the pipe goes right and then up. It only goes left in frame 2.
+  var stage = moving_stage(
+    [
+      (0.0, 2.5, 20.5),
+      (0.005, 20.5, 20.5),
+      (0.01, 20.5, 2.5),
+      (0.042, 20.5, 2.5),
+      (0.05, 2.5, 2.5),
+    ],
+    24,
+  )
+  stage.make_frame(1)
+  density = stage.smoke.coarse()
+  for y in 0..24 {
+    for x in 0..24 {
+      is_on_way = y == 20 and 2 <= x <= 20 or x == 20 and 2 <= y <= 20
+      is_far = (y - 20).abs() > 2 and (x - 20).abs() > 2
+      if is_on_way { expect density.at(x + 4, y + 4) > 0.0005 }
+      if is_far { expect density.at(x + 4, y + 4) == 0.0 }
+    }
+  }
+}
+
+test "a moving pipe puffs as much as one that rests" {
+  var still = small_stage(), stage = moving_stage([(0.0, 2.0, 20.0), (0.1, 22.0, 12.0)], 24)
+  for number in 0..3 {
+    still.make_frame(number)
+    stage.make_frame(number)
+  }
+
+  expect stage.smoke.amount().is_near(still.smoke.amount(), 0.05 * still.smoke.amount())
+}
