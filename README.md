@@ -36,8 +36,9 @@ Places are in pixels from the picture's top left corner, and times are in second
 
 | Setting | Default | Meaning |
 |-|-|-|
-| `source` | required | Where the smoke comes from, inside the picture |
+| `source` | required | Where the smoke comes from, inside the picture. It's one place, or a list of places with their times |
 | `shapes` | required | The shapes, in order |
+| `length` | none | The clip's length. Without it, the clip ends when the last release does |
 | `width`, `height` | 640, 480 | The picture's size, up to 8192 |
 | `fps` | 24 | Frames a second, a whole number up to 1000 |
 | `grid` | 160 | Cells along the longer side, from 16 to 1024. Try 64 for a quick draft. Twice the cells take four times as long |
@@ -48,9 +49,51 @@ Places are in pixels from the picture's top left corner, and times are in second
 | `name` | required | Its name in the report |
 | `outline` | required | SVG path data, as in a path's `d`. It's filled as SVG fills it, so draw a hole in the other direction |
 | `allowance` | required | The longest that it may take to form. Most shapes need 3 to 9 seconds |
+| `at` | none | Its moment, from the clip's start. Without it, it follows the shape before |
 | `threshold` | 75 | The likeness that starts the hold, in whole percent |
 | `hold` | 1.5 | How long it's held |
 | `release` | 1.5 | How long it curls away before the next begins. It may be 0 |
+
+## Fitting a shot
+
+A shot runs 20 seconds. The storyteller says "ship" at 7 and "whale" at 16, and waves his pipe about. examples/shot.json is the voyage, fitted to that. Here it is without its outlines:
+
+```json
+{
+  "length": 20,
+  "source": [
+    {"at": 0, "x": 110, "y": 440},
+    {"at": 8, "x": 300, "y": 430},
+    {"at": 20, "x": 150, "y": 450}
+  ],
+  "shapes": [
+    {"name": "ship", "at": 7, "allowance": 6, "outline": "…"},
+    {"name": "whale", "at": 16, "allowance": 6, "outline": "…", "release": 3}
+  ]
+}
+```
+
+`tmp/smoke examples/shot.json tmp/shot` prints:
+
+    480 frames at 24 fps, 20.00 s
+
+    shape   starts  first  wait  forming  hold  release  frames  best  needed  outcome
+    ship    0.00 s      0    24      105    75       36     240   83%     75%  formed
+    whale  10.00 s    240     0       78   102       60     240   90%     75%  formed
+
+    Every shape formed.
+
+At their moments, frames 168 and 384, the ship's likeness is 81% and the whale's is 89%. The `wait` column is there if any shape has `at`. A shape's `starts`, `first` and `frames` take in its wait, and `hold` and `release` are the frames really used.
+
+**A moment.** A shape with `at` begins to form one `allowance` before its moment. Its hold begins as soon as it has formed, and lasts until one `hold` after its moment. The release before it is cut short if it's in the way, even to nothing. If there's time to spare, the shape waits, while the pipe smolders and nothing is steered. likeness.csv has those frames with the phase `wait`, but they can't pass the shape or count toward its `best`.
+
+**To keep a shape from arriving too early, shorten its `allowance`,** so that it starts later. Above, the whale formed in 78 frames of its 144, so it's there nearly 3 seconds before the word. Aim for a little more than the report's `forming`, and come down half a second at a time, since a shape can take longer after a wait, when the earlier smoke has drifted off. With allowances of 4 and 4.5, the ship forms at 6.8 seconds and the whale at 15.4. If the report says "formed late" or "never formed", you've gone too far. A higher `threshold` won't help: it only delays the hold, and the smoke takes the shape just as soon.
+
+**A length** cuts or stretches the last release, to give exactly that many frames.
+
+**What doesn't fit.** No allowance, hold or other release is ever shortened. A story is refused if it wouldn't fit with every shape using its whole allowance. The message has the first misfit and the least number that would do, as in `whale can't be ready before frame 348` or `the clip needs at least 420 frames`. Divide by `fps` for the seconds.
+
+**A moving pipe** goes straight from each place to the next, at a steady speed. It rests at the first until that one's time, and at the last afterward. The times have to increase, aren't rounded, and may be past the clip's end. Frame n shows the ember where the pipe is at n / `fps` seconds, and its new smoke is puffed along the pipe's way since the frame before. Earlier smoke and the shapes don't move with it.
 
 ## The likeness
 
