@@ -14,7 +14,20 @@ pub fn shoot(tale: Story, folder: io.Folder) -> Timeline uses files {
   // The clip has the story's shapes in the story's order, and each had its whole hold.
   claim if succeeds {
     result.takes.size == tale.cues.size and every i, each in result.takes {
-      each.cue == tale.cues[i] and each.holding.size == each.hold_length()
+      each.cue == tale.cues[i] and each.kept_its_times(result.length)
+    }
+  }
+
+  // Whatever the smoke does, each shape is held from its moment, and the clip has its length. No
+  // release gives way to anything else.
+  claim every Stage.advance(_, shot) returned _ {
+    every i, cue in tale.cues { shot.suits(i, cue) }
+  }
+
+  claim if succeeds and tale.length is some(frames) { result.length == frames }
+  claim if succeeds {
+    result.asked_length == tale.length and every i, each in result.takes {
+      if result.keeps_release(i) { each.releasing.size == each.cue.release }
     }
   }
 
@@ -30,6 +43,7 @@ pub fn shoot(tale: Story, folder: io.Folder) -> Timeline uses files {
   claim before output.save_frame(_, number, picture) {
     last Stage.advance(room, shot) returned _
       and shot.number == number
+      and room.frame == number
       and picture == room.picture()
   }
 
@@ -48,13 +62,13 @@ pub fn shoot(tale: Story, folder: io.Folder) -> Timeline uses files {
   }
 
   // So a shape that formed, even late, had every such part as full as its threshold in one frame
-  // before its release.
+  // of its forming or its hold.
   claim if succeeds {
     every i, each in result.takes {
       each.outcome() == :never_formed
         or any Stage.advance(room, shot) returned _ {
           shot.shape == i
-            and shot.phase is not :releasing
+            and shot.phase is :forming | :holding
             and room.fills_each_part(i, each.cue.threshold)
         }
     }
@@ -71,9 +85,25 @@ pub fn shoot(tale: Story, folder: io.Folder) -> Timeline uses files {
 
   var clip = Timeline.new(tale.cues, tale.length), room = Stage.new(tale)
   while clip.next_shot() is some(shot) {
-    invariant identical(room.tale, tale)
+    invariant identical(room.tale, tale) and clip.asked_length == tale.length
+    invariant clip.length == output.save_frame.calls.size
     invariant if clip.next_shot() is some(next) { next.starts_afresh() or room.aim == next.shape }
+    invariant clip.takes.size == tale.cues.size
+      and every i, each in clip.takes { each.cue == tale.cues[i] }
+    invariant every Stage.advance(_, made) returned _ {
+      every i, cue in tale.cues { made.suits(i, cue) }
+    }
 
+    invariant every i, each in clip.takes {
+      each.outcome() == :never_formed
+        or any Stage.advance(seen, made) returned _ {
+          made.shape == i
+            and made.phase is :forming | :holding
+            and seen.fills_each_part(i, each.cue.threshold)
+        }
+    }
+
+    prove every i, cue in tale.cues { shot.suits(i, cue) }
     likeness = room.advance(shot)
     output.save_frame(folder, shot.number, room.picture())
     clip.record(likeness)

@@ -5,7 +5,20 @@ pub data Waypoint { time: F64, place: Point }
 
 pub data Pipe { waypoints: List<Waypoint> } where waypoints.size > 0 and times_increase(waypoints)
 
+spec fn increases(waypoints: [Waypoint]) -> Bool {
+  every i in 1..waypoints.size { waypoints[i - 1].time < waypoints[i].time }
+}
+
+proof fn is_earlier(waypoints: [Waypoint], i: Int, j: Int) {
+  require increases(waypoints), 0 <= i < j < waypoints.size
+  claim waypoints[i].time < waypoints[j].time
+
+  if i + 1 < j { is_earlier(waypoints, i, j - 1) }
+}
+
 pub fn times_increase(waypoints: [Waypoint]) -> Bool {
+  claim result == increases(waypoints)
+
   for i in 1..waypoints.size {
     if not (waypoints[i - 1].time < waypoints[i].time) { return false }
   }
@@ -14,7 +27,21 @@ pub fn times_increase(waypoints: [Waypoint]) -> Bool {
 }
 
 // The number of waypoints that the pipe has reached by this time.
-fn Pipe.reached(self, time: F64) -> Size { @waypoints.partition_point(each => each.time <= time) }
+fn Pipe.reached(self, time: F64) -> Size {
+  claim result <= @waypoints.size
+  claim every i, each in @waypoints { (each.time <= time) == (i < result) }
+
+  count = @waypoints.partition_point(each => each.time <= time)
+  prove every i in 0..count - 1 { @waypoints[i].time <= time } by {
+    is_earlier(@waypoints, i, count - 1)
+  }
+
+  prove every i in count + 1..@waypoints.size { not (@waypoints[i].time <= time) } by {
+    is_earlier(@waypoints, count, i)
+  }
+
+  count
+}
 
 // It goes straight from each waypoint to the next, and rests before the first and after the last.
 pub fn Pipe.place_at(self, time: F64) -> Point {
@@ -26,7 +53,7 @@ pub fn Pipe.place_at(self, time: F64) -> Point {
 }
 
 // A stretch of time, such as a frame or a step of the simulation.
-pub data Interval { from: F64, to: F64 }
+pub data Interval { from: F64, to: F64 } where -1.0 <= from <= to <= 1.0e18
 
 // The time from the frame before to this one.
 pub fn Interval.of_frame(number: Size, fps: Int) -> Interval {
@@ -34,10 +61,17 @@ pub fn Interval.of_frame(number: Size, fps: Int) -> Interval {
 }
 
 // The time that's this share of the way through. Rounding can't take it past the end.
-fn Interval.at(self, share: F64) -> F64 { min(@from + (@to - @from) * share, @to) }
+fn Interval.at(self, share: F64) -> F64 {
+  require 0.0 <= share <= 1.0
+  claim @from <= result <= @to
+
+  min(@from + (@to - @from) * share, @to)
+}
 
 // Returns one of `count` equal pieces.
 pub fn Interval.piece(self, index: Int, count: Int) -> Interval {
+  claim @from <= result.from and result.to <= @to
+
   Interval { from: @at(F64(index) / F64(count)), to: @at(F64(index + 1) / F64(count)) }
 }
 
@@ -47,8 +81,11 @@ pub data Puff { time: F64, share: F64 }
 // Spreads an interval's smoke evenly over its time, in puffs that are at most `spacing` apart along
 // the pipe's way. So a fast pipe leaves a trail, and not a row of dots.
 pub fn Pipe.puffs(self, during: Interval, spacing: F64) -> List<Puff> {
+  claim every puff in result { during.from <= puff.time <= during.to }
+
   passed = @waypoints[@reached(during.from)..@reached(during.to)]
   turns = [during.from] + passed.map(each => each.time) + [during.to]
+  prove every time in turns { during.from <= time <= during.to }
   places = turns.map(time => @place_at(time))
 
   // Several puffs in one place would round differently from a source that never moves.

@@ -5,10 +5,52 @@ import ./timeline { Cue }
 // `ready` and `needed` are the least moment and the least length that would do.
 pub type Misfit = too_soon(name: Text, ready: Int) | too_short(needed: Int)
 
-// Returns the first frame at which each shape is sure to be ready for its hold.
+// The first frame at which a shape is sure to be ready for its hold.
+pub spec fn ready_at(cues: [Cue], shape: Int) -> Int {
+  if not (0 <= shape < cues.size) { return 0 }
+  cue = cues[shape]
+  if shape == 0 { return cue.allowance }
+  previous = cues[shape - 1]
+  let_go = (previous.moment else ready_at(cues, shape - 1)) + previous.hold
+  if cue.moment is none {
+    let_go + previous.release + cue.allowance
+  } else {
+    let_go + cue.allowance
+  }
+}
+
+pub spec fn is_in_time(cues: [Cue], shape: Int) -> Bool {
+  if 0 <= shape < cues.size and cues[shape].moment is some(moment) {
+    moment >= ready_at(cues, shape)
+  } else {
+    true
+  }
+}
+
+// The frames that are needed for the last shape to have its whole hold.
+pub spec fn least_length(cues: [Cue]) -> Int {
+  last = cues.last() else return 0
+  (last.moment else ready_at(cues, cues.size - 1)) + last.hold
+}
+
+pub spec fn fits(cues: [Cue], length: Size?) -> Bool {
+  (every i in 0..cues.size { is_in_time(cues, i) })
+    and if length is some(frames) { frames >= least_length(cues) }
+}
+
 pub fn ready_frames(cues: [Cue]) -> List<Int> {
+  claim result.size == cues.size and every i, frame in result { frame == ready_at(cues, i) }
+
   var frames = List<Int>(), let_go = 0, release = 0
-  for cue in cues {
+  for i, cue in cues {
+    invariant frames.size == i and every k, frame in frames { frame == ready_at(cues, k) }
+    invariant if i == 0 {
+      let_go == 0 and release == 0
+    } else {
+      let_go == (cues[i - 1].moment else frames[i - 1]) + cues[i - 1].hold
+        and release == cues[i - 1].release
+    }
+
     // The release before a shape gives way to its moment.
     ready = let_go + (if cue.moment is none { release } else { 0 }) + cue.allowance
     frames.push(ready)
@@ -20,6 +62,20 @@ pub fn ready_frames(cues: [Cue]) -> List<Int> {
 }
 
 pub fn first_misfit(cues: [Cue], length: Size?) -> Misfit? {
+  claim (result is none) == fits(cues, length)
+  claim if result is some(:too_soon(name, frame)) {
+    any i, cue in cues {
+      cue.name == name
+        and frame == ready_at(cues, i)
+        and not is_in_time(cues, i)
+        and every earlier in 0..i { is_in_time(cues, earlier) }
+    }
+  }
+
+  claim if result is some(:too_short(frames)) {
+    frames == least_length(cues) and every i in 0..cues.size { is_in_time(cues, i) }
+  }
+
   ready = ready_frames(cues)
   var needed = 0
   for i, cue in cues {

@@ -184,7 +184,7 @@ pub spec fn Stage.fills_each_part(self, shape: Size, least: Percent) -> Bool {
 
 // Runs the simulation for one frame, and returns how much the smoke then looks like its shape.
 pub fn Stage.advance(edit self, shot: Shot) -> Percent {
-  claim identical(@tale, old @tale)
+  claim identical(@tale, old @tale) and @frame == shot.number
   claim @aim == if shot.starts_afresh() { shot.shape } else { old @aim }
   claim result == likeness.measure(@smoke.coarse(), @guide.shape, @guide.parts, @in_view)
   claim @fills_each_part(@aim, result)
@@ -201,6 +201,24 @@ pub fn Stage.advance(edit self, shot: Shot) -> Percent {
 
   claim before Stage.move_smoke(room) {
     if shot.phase is :holding { room.guide.grip == 1.0 and room.guide.focus == 1.0 }
+  }
+
+  claim before Smoke.puff(_, at, radius, _) {
+    fps = F64((old @tale).fps)
+    is_at_source(old @tale, F64(shot.number - 1) / fps, F64(shot.number) / fps, at, radius)
+  }
+
+  // A wait isn't steered at all, whatever came before it.
+  claim before Stage.puff(room, _) {
+    if shot.phase is :waiting { room.guide.grip == 0.0 }
+  }
+
+  claim before Stage.forces(room, _, _, _) {
+    if shot.phase is :waiting { room.guide.grip == 0.0 and room.guide.focus == 0.0 }
+  }
+
+  claim before Stage.move_smoke(room) {
+    if shot.phase is :waiting { room.guide.grip == 0.0 and room.guide.focus == 0.0 }
   }
 
   if shot.starts_afresh() {

@@ -91,6 +91,8 @@ fn distances(shape: Field) -> Field {
 
 // The guide does nothing to the smoke, and asks for none.
 pub fn Guide.idle(edit self) {
+  claim @grip == 0.0 and @focus == 0.0
+
   @grip = 0.0
   @focus = 0.0
 }

@@ -69,11 +69,22 @@ spec fn is_nearest_frame(frames: Size, seconds: F64, fps: FrameRate) -> Bool {
   (F64(frames) - exact).abs() <= 0.500001
 }
 
+spec fn is_nearest_if_given(frames: Size?, seconds: F64?, fps: FrameRate) -> Bool {
+  given = seconds else return frames is none
+  frames is some(count) and is_nearest_frame(count, given, fps)
+}
+
 fn to_frames(seconds: SecondsOrZero, fps: FrameRate) -> Size {
   claim is_nearest_frame(result, seconds, fps)
 
   if seconds == 0.0 { return 0 }
   max((seconds * F64(fps)).round().to_int() else panic("a day's frames fit in an Int"), 1)
+}
+
+fn to_frames_if_given(seconds: SecondsOrZero?, fps: FrameRate) -> Size? {
+  claim is_nearest_if_given(result, seconds, fps)
+
+  to_frames(try seconds, fps)
 }
 
 // The cue asks for just what the file does.
@@ -83,6 +94,7 @@ spec fn Shape.is_cued_by(self, cue: Cue, fps: FrameRate) -> Bool {
     and is_nearest_frame(cue.allowance, @allowance, fps)
     and is_nearest_frame(cue.hold, @hold, fps)
     and is_nearest_frame(cue.release, @release, fps)
+    and is_nearest_if_given(cue.moment, @at, fps)
 }
 
 fn Shape.cue(self, fps: FrameRate) -> Cue {
@@ -94,7 +106,7 @@ fn Shape.cue(self, fps: FrameRate) -> Cue {
     allowance: to_frames(@allowance, fps),
     hold: to_frames(@hold, fps),
     release: to_frames(@release, fps),
-    moment: @at.map(seconds => to_frames(seconds, fps)),
+    moment: to_frames_if_given(@at, fps),
   }
 }
 
@@ -156,6 +168,7 @@ pub fn parse(text: [u8]) -> Story uses nothing {
   // The story has each of the file's shapes, in order, with its own times and its own outline.
   claim if succeeds and json.decode_strict<StoryFile>(text) returns written {
     result.fps == written.fps
+      and is_nearest_if_given(result.length, written.length, written.fps)
       and result.cues.size == written.shapes.size
       and every i, shape in written.shapes { shape.is_cued_by(result.cues[i], written.fps) }
   }
@@ -179,7 +192,7 @@ pub fn parse(text: [u8]) -> Story uses nothing {
   grid = Layout.new(file.width, file.height, file.grid)
   outlines = file.shapes.map(shape => shape.drawn(grid))
   cues = file.shapes.map(shape => shape.cue(file.fps))
-  length = file.length.map(seconds => to_frames(seconds, file.fps))
+  length = to_frames_if_given(file.length, file.fps)
   if schedule.first_misfit(cues, length) is some(misfit) {
     fail Mistake { message: describe(misfit) }
   }

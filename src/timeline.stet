@@ -3,7 +3,7 @@
 import ./schedule
 
 pub type Percent = Int where 0 <= it <= 100
-pub type FrameCount = Int where it >= 1
+pub type FrameCount = Int where 1 <= it <= 1 << 56  // as far as a Size goes
 
 // What the animator asked of one shape. Its times are in frames.
 pub data Cue {
@@ -41,6 +41,11 @@ pub type Take {
   // A shape isn't let go until it has had its whole hold.
   claim if @releasing.size > 0 { @holding.size == @hold_length() }
   claim @holding.size <= @hold_length() and @releasing.size <= @release_length()
+  // Forming begins when the wait is over.
+  claim @waiting.size <= @wait_length()
+  claim if @forming.size > 0 { @waiting.size == @wait_length() }
+  // There's room for the whole allowance and the whole hold.
+  claim @latest_let_go() <= @latest_end()
 
 pub fn Take.frame_count(self) -> Int {
   claim result == @likenesses().size
@@ -49,6 +54,18 @@ pub fn Take.frame_count(self) -> Int {
 }
 
 pub spec fn Take.likenesses(self) -> [Percent] { @waiting + @forming + @holding + @releasing }
+
+// The frame after its hold, if it uses its whole allowance.
+spec fn Take.latest_let_go(self) -> Int { (@cue.moment else (@first + @cue.allowance)) + @cue.hold }
+
+// The frame after its release, in that case.
+spec fn Take.latest_end(self) -> Int {
+  match @ending {
+    :as_asked => @latest_let_go() + @cue.release
+    :cut_at(frame) => frame
+    :exactly_at(frame) => frame
+  }
+}
 
 pub fn Take.wait_length(self) -> Int {
   if @cue.moment is some(moment) { moment - @cue.allowance - @first } else { 0 }
@@ -84,6 +101,7 @@ pub fn Take.next_phase(self) -> Phase? {
 
 fn Take.record(edit self, likeness: Percent) {
   require @next_phase() is not none
+  claim @ending == old @ending and @first == old @first
   claim @cue == old @cue and @frame_count() == (old self).frame_count() + 1
   claim @likenesses() == (old self).likenesses() + [likeness]
 
@@ -93,6 +111,17 @@ fn Take.record(edit self, likeness: Percent) {
     :holding => @holding.push(likeness)
     :releasing => @releasing.push(likeness)
   }
+}
+
+// Whether a shape that's over had its whole hold, in a clip of this length. With a moment, its
+// forming began one allowance before it, and its hold ended one hold after it.
+pub spec fn Take.kept_its_times(self, length: Int) -> Bool {
+  moment = @cue.moment else return @waiting.is_empty() and @holding.size == @cue.hold
+  began = @first + @waiting.size
+  began == moment - @cue.allowance
+    and began + @forming.size + @holding.size == moment + @cue.hold
+    and @holding.size >= @cue.hold
+    and moment + @cue.hold <= length
 }
 
 // The best likeness that the smoke reached while it was formed or held.
@@ -120,9 +149,18 @@ pub data Shot { number: Size, shape: Size, phase: Phase, frames_in: Size }
 // Returns true for a shape's first frame, and for the first of its forming if it waited.
 pub fn Shot.starts_afresh(self) -> Bool { @phase is :waiting | :forming and @frames_in == 0 }
 
+// Whether a frame is right for that shape's moment. The shape only waits until one allowance before
+// the moment, and has every frame from the moment for its whole hold.
+pub spec fn Shot.suits(self, shape: Int, cue: Cue) -> Bool {
+  moment = cue.moment else return not (@shape == shape and @phase is :waiting)
+  (if @shape == shape { (@phase is :waiting) == (@number < moment - cue.allowance) })
+    and if moment <= @number < moment + cue.hold { @shape == shape and @phase is :holding }
+}
+
 pub type Timeline {
   pub readonly takes: List<Take>,
   pub readonly length: Size = 0,
+  pub readonly asked_length: ProofOnly<Size?>,
   current: Size = 0,
 }
   // The shapes' frame counts add up to the clip's length.
@@ -133,6 +171,44 @@ pub type Timeline {
   claim every i, each in @takes {
     if i > @current { each.frame_count() == 0 }
   }
+  // Each shape starts where the one before it stops, and those to come have room.
+  claim if @takes.size > 0 { @takes[0].first == 0 }
+  claim every i in 1..@takes.size {
+    if i <= @current {
+      @takes[i].first == @takes[i - 1].first + @takes[i - 1].frame_count()
+    } else {
+      @takes[i].first >= @takes[i - 1].latest_end()
+    }
+  }
+  claim if @takes.size > 0 {
+    latest = @takes[min(@current, @takes.size - 1)]
+    @length == latest.first + latest.frame_count()
+  }
+  claim every i, each in @takes {
+    if i < @current { each.first + each.frame_count() <= @length }
+  }
+  // A release only gives way to the next shape's moment, or to the clip's length.
+  claim every i, each in @takes {
+    match each.ending {
+      :as_asked => @keeps_release(i)
+      :cut_at(frame) => i + 1 < @takes.size
+        and @takes[i + 1].cue.moment is some(moment)
+        and frame == moment - @takes[i + 1].cue.allowance
+      :exactly_at(frame) => i + 1 == @takes.size and @asked_length == frame
+    }
+  }
+
+pub spec fn Timeline.keeps_release(self, shape: Int) -> Bool {
+  if @takes.get(shape + 1) is some(next) { next.cue.moment is none } else { @asked_length is none }
+}
+
+// A shape whose turn hasn't come yet can't be due.
+proof fn Timeline.is_not_due(self, shape: Int) {
+  require @current < shape < @takes.size
+  claim @length < @takes[shape].first
+
+  if shape > @current + 1 { @is_not_due(shape - 1) }
+}
 
 // The likeness of each frame so far, in the clip's order.
 pub spec fn Timeline.likenesses(self) -> [Percent] { @takes.flat_map(each => each.likenesses()) }
@@ -143,6 +219,7 @@ pub fn Timeline.new(cues: [Cue], length: Size? = none) -> Timeline {
   claim result.likenesses() == []
   claim result.length == 0 and result.takes.size == cues.size
   claim every i, cue in cues { result.takes[i].cue == cue }
+  claim result.asked_length == length
 
   ready = schedule.ready_frames(cues)
   Timeline {
@@ -150,6 +227,7 @@ pub fn Timeline.new(cues: [Cue], length: Size? = none) -> Timeline {
       first = if i == 0 { 0 } else { (cues[i].moment else ready[i]) - cues[i].allowance }
       Take { cue: cues[i], ending: ending_of(cues, i, length), first }
     }),
+    asked_length: proof_only(length),
   }
 }
 
@@ -184,6 +262,24 @@ pub fn Timeline.next_shot(self) -> Shot? {
         or shot.phase is :forming and @takes[shot.shape].forming.is_empty())
   }
 
+  // By then each shape has kept its times, and the clip has the length that was asked for.
+  claim if result is none {
+    every i, each in @takes {
+      each.kept_its_times(@length)
+        and if @keeps_release(i) { each.releasing.size == each.cue.release }
+    }
+  }
+
+  claim if result is none and @takes.size > 0 and @asked_length is some(frames) {
+    @length == frames
+  }
+
+  claim if result is some(shot) {
+    every i, each in @takes { shot.suits(i, each.cue) }
+  }
+
+  prove every i in @current + 1..@takes.size { @length < @takes[i].first } by { @is_not_due(i) }
+
   current = try @takes.get(@current)
   phase = current.next_phase() else panic("the current shape isn't over")
   frames_in = match phase {
@@ -202,6 +298,7 @@ pub fn Timeline.record(edit self, likeness: Percent) {
   claim @likenesses() == (old self).likenesses() + [likeness]
   claim @length == old @length + 1 and @takes.size == (old @takes).size
   claim every i, each in @takes { each.cue == (old @takes)[i].cue }
+  claim @asked_length == old @asked_length
 
   // The likeness goes to that shot's shape, and to no other.
   claim if (old self).next_shot() is some(shot) {
@@ -211,10 +308,46 @@ pub fn Timeline.record(edit self, likeness: Percent) {
       }
   }
 
+  // Only a frame of a shape's own forming or hold can pass it.
+  claim if (old self).next_shot() is some(shot) {
+    every i, each in @takes {
+      if each.outcome() != :never_formed and (old @takes)[i].outcome() == :never_formed {
+        i == shot.shape and shot.phase is :forming | :holding and likeness >= each.cue.threshold
+      }
+    }
+  }
+
   @takes[@current].record(likeness)
   @length += 1
   if @takes[@current].next_phase() is none {
     @current += 1
     if @current < @takes.size { @takes[@current].first = @length }
+  }
+
+  proof goes_last(old @takes, @takes, old @current, likeness)
+}
+
+// A likeness that's added to the last shape that has any frames comes last in the clip.
+proof fn goes_last(earlier: [Take], later: [Take], shape: Int, likeness: Percent) {
+  require later.size == earlier.size, 0 <= shape < earlier.size
+  require later[shape].likenesses() == earlier[shape].likenesses() + [likeness]
+  require every i in 0..shape { later[i].likenesses() == earlier[i].likenesses() }
+  require every i in shape + 1..later.size {
+    earlier[i].likenesses() == [] and later[i].likenesses() == []
+  }
+
+  claim later.flat_map(each => each.likenesses())
+    == earlier.flat_map(each => each.likenesses()) + [likeness]
+
+  last = later.size - 1
+  if shape < last {
+    goes_last(earlier[..last], later[..last], shape, likeness)
+  } else {
+    flat_map_same(
+      earlier[..last],
+      each => each.likenesses(),
+      later[..last],
+      each => each.likenesses(),
+    )
   }
 }
