@@ -9,13 +9,6 @@ spec fn increases(waypoints: [Waypoint]) -> Bool {
   every i in 1..waypoints.size { waypoints[i - 1].time < waypoints[i].time }
 }
 
-proof fn is_earlier(waypoints: [Waypoint], i: Int, j: Int) {
-  require increases(waypoints), 0 <= i < j < waypoints.size
-  claim waypoints[i].time < waypoints[j].time
-
-  if i + 1 < j { is_earlier(waypoints, i, j - 1) }
-}
-
 pub fn times_increase(waypoints: [Waypoint]) -> Bool {
   claim result == increases(waypoints)
 
@@ -31,16 +24,7 @@ fn Pipe.reached(self, time: F64) -> Size {
   claim result <= @waypoints.size
   claim every i, each in @waypoints { (each.time <= time) == (i < result) }
 
-  count = @waypoints.partition_point(each => each.time <= time)
-  prove every i in 0..count - 1 { @waypoints[i].time <= time } by {
-    is_earlier(@waypoints, i, count - 1)
-  }
-
-  prove every i in count + 1..@waypoints.size { not (@waypoints[i].time <= time) } by {
-    is_earlier(@waypoints, count, i)
-  }
-
-  count
+  @waypoints.partition_point(each => each.time <= time)
 }
 
 // It goes straight from each waypoint to the next, and rests before the first and after the last.

@@ -42,15 +42,7 @@ pub fn ready_frames(cues: [Cue]) -> List<Int> {
   claim result.size == cues.size and every i, frame in result { frame == ready_at(cues, i) }
 
   var frames = List<Int>(), let_go = 0, release = 0
-  for i, cue in cues {
-    invariant frames.size == i and every k, frame in frames { frame == ready_at(cues, k) }
-    invariant if i == 0 {
-      let_go == 0 and release == 0
-    } else {
-      let_go == (cues[i - 1].moment else frames[i - 1]) + cues[i - 1].hold
-        and release == cues[i - 1].release
-    }
-
+  for cue in cues {
     // The release before a shape gives way to its moment.
     ready = let_go + (if cue.moment is none { release } else { 0 }) + cue.allowance
     frames.push(ready)

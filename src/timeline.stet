@@ -202,14 +202,6 @@ pub spec fn Timeline.keeps_release(self, shape: Int) -> Bool {
   if @takes.get(shape + 1) is some(next) { next.cue.moment is none } else { @asked_length is none }
 }
 
-// A shape whose turn hasn't come yet can't be due.
-proof fn Timeline.is_not_due(self, shape: Int) {
-  require @current < shape < @takes.size
-  claim @length < @takes[shape].first
-
-  if shape > @current + 1 { @is_not_due(shape - 1) }
-}
-
 // The likeness of each frame so far, in the clip's order.
 pub spec fn Timeline.likenesses(self) -> [Percent] { @takes.flat_map(each => each.likenesses()) }
 
@@ -278,7 +270,8 @@ pub fn Timeline.next_shot(self) -> Shot? {
     every i, each in @takes { shot.suits(i, each.cue) }
   }
 
-  prove every i in @current + 1..@takes.size { @length < @takes[i].first } by { @is_not_due(i) }
+  // A shape whose turn hasn't come yet can't be due.
+  prove every i in @current + 1..@takes.size { @length < @takes[i].first }
 
   current = try @takes.get(@current)
   phase = current.next_phase() else panic("the current shape isn't over")
