@@ -94,9 +94,13 @@ test "a shape has no smoke until some has had time to come from the source" {
 const one_part = "M12 9h8v8h-8z"
 const two_parts = "M12 9h8v8h-8z M1 1h3v3H1z"
 
-// Two seconds of steps, which take a hurried guide to its full focus and let it go again.
+// Two seconds of steps, which take a hurried guide to its full focus and let it go again, and then
+// a short wait.
 fn hurried_phases() -> List<Phase> {
-  List.filled(72, Phase.forming) + List.filled(36, Phase.holding) + List.filled(36, Phase.releasing)
+  List.filled(72, Phase.forming)
+    + List.filled(36, Phase.holding)
+    + List.filled(36, Phase.releasing)
+    + List.filled(6, Phase.waiting)
 }
 
 fn hurried_story(first_outline: Str) -> Story {

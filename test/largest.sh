@@ -14,3 +14,14 @@ test "$(wc -c < clip/frame-00001.ppm)" -eq $((17 + 8192 * 8192 * 3))
 # The same grid, with a shape that has two parts.
 sed 's/"half"/"halves"/; s/8192z/8192z M0 99V8192H8093z/' story.json > halves.json
 "$PROGRAM" halves.json clip | grep -qx 'Never formed: halves'
+
+# The same again, with a wait, and a pipe that crosses the picture from one frame to the next.
+cat > moving.json <<'END'
+{"width": 8192, "height": 8192, "grid": 1024, "fps": 1000, "length": 0.003,
+ "source": [{"at": 0, "x": 0, "y": 0}, {"at": 0.001, "x": 8192, "y": 8192},
+            {"at": 86400, "x": 0, "y": 8192}],
+ "shapes": [{"name": "half", "outline": "M0 0H8192V8192z",
+             "at": 0.002, "allowance": 0.001, "hold": 0.001}]}
+END
+
+"$PROGRAM" moving.json clip | grep -qx '3 frames at 1000 fps, 0.00 s'
