@@ -115,22 +115,29 @@ The grid sets two limits. With the default size and grid, a cell is 4 pixels wid
 
 Each of these is proved for every story, and is followed by where its proof stops.
 
-- **Your times.** Each shape in the file keeps its place, name, threshold and outline. Each of its times is rounded to the nearest frame, and one that isn't zero gets at least one. Reading the JSON and the path data is only tested.
+- **Your times.** Each shape in the file keeps its place, name, threshold and outline. Each of its times, and the clip's `length`, is rounded to the nearest frame, and one that isn't zero gets at least one. The pipe has just the file's places and times. Reading the JSON and the path data is only tested.
 - **The order.** Frames go to the shapes in order, and a finished clip has every shape, each with its whole hold. In each frame, the steering has that shape's outline. That the smoke then forms it is only tested.
-- **The length.** The shapes' frame counts add up to the clip's length. That many frames are saved, numbered from 0 with no gap. Naming their files is only tested.
+- **The length.** The shapes' frame counts add up to the clip's length, which is exactly the story's `length` if it has one. That many frames are saved, numbered from 0 with no gap. Naming their files is only tested.
+- **Moments.** Whatever the smoke does, a shape that has a moment begins to form one allowance before it, is held in every frame from the moment for its whole `hold`, and no longer. A shape without one never waits.
+- **What gives way.** Every release runs just as asked, except one before a moment, and the last in a story with a `length`. That one before a moment is cut no more than it has to be, and is never stretched, is only tested.
+- **What doesn't fit.** The check finds a misfit just when a story wouldn't fit with every shape using its whole allowance. It finds the first, with the least number that would do. The message is only tested.
+- **A wait** can't pass a shape or count toward its `best`, and the steering's strength is zero throughout. That the smoke is then left alone is only tested.
 - **When a hold begins.** It begins only after a frame that passed the threshold, or when the allowance has run out. Forming never goes on past either.
 - **A hold is steered at full strength,** however soon it begins. That the smoke then stays in the shape is only tested.
 - **Each likeness is its own frame's.** It's recorded just as it was measured, from the smoke that the frame is painted from, against that shape's outline. Measuring the overlap, filling an outline and painting are only tested. One test judges a clip's saved pixels, and finds each logged likeness within 4 points.
-- **No part is left out.** A shape is only formed, or formed late, if in one frame before its release every part of nine cells or more was as full as its threshold. The likeness is just the lowest of the overlap and those parts' fullness. Finding the parts and their areas, and measuring how full each is, are only tested.
-- **The shapes that never formed.** The report ends with a line for each shape that passed neither before nor during its hold, or says that every shape formed if there's none. The table above those lines, and the text of likeness.csv, are only tested.
+- **No part is left out.** A shape is only formed, or formed late, if in one frame of its forming or its hold every part of nine cells or more was as full as its threshold. The likeness is just the lowest of the overlap and those parts' fullness. Finding the parts and their areas, and measuring how full each is, are only tested.
+- **The shapes that never formed.** The report ends with a line for each shape that passed in neither its forming nor its hold, or says that every shape formed if there's none. The table above those lines, and the text of likeness.csv, are only tested.
 - **The report is the clip's.** Saving the report and the log begins only after the last frame, and they're made from that clip. If a run makes a clip and exits with 0, it has printed that same report. What's then on the disk is only tested.
-- **Puffs come from the source.** Each is centered there, and its radius is never above 4% of the picture's longer side, or one cell if that's more. It changes no cell beyond the square around it. Finding the source's place on the grid is only tested, and so is that nothing else makes smoke, moves it by a leap or paints it in the picture.
+- **Puffs come from the pipe.** Each is centered where the pipe is at some time from the frame before to its own. Its radius is never above 4% of the picture's longer side, or one cell if that's more. It changes no cell beyond the square around it. Working out the pipe's place at a time, in the picture and on the grid, is only tested, and so is that nothing else makes smoke, moves it by a leap or paints it in the picture.
 
 The compiler checks that a clip depends on nothing but its story: no clock, random number, setting or other file.
 
 Also only tested:
 - That smoke rises and curls away, that its density stays finite, and that the pipe puffs more when a shape needs it.
-- That smoke reaches a small, far part and stays there, and that both examples form every shape.
+- That smoke reaches a small, far part and stays there, and that all three examples form every shape.
+- That the ember is where the pipe is, that a moving pipe's trail has no gaps, and that a resting pipe acts like a source that's one place.
+- That a longer hold, or a cut or stretched release, has the same frames as one that was asked for.
+- That a story with no `at`, `length` or list of places makes the same files as it did before there were any.
 - That shapes with one part make the same frames and likenesses as they did before parts counted.
 - That the same story makes the same bytes, on different numbers of cores.
 - That an earlier clip is removed and other files aren't, and that two runs never mix their frames, even if the folder is moved.
