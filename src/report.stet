@@ -82,7 +82,15 @@ pub fn timing(clip: Timeline, fps: FrameRate) -> Text {
   text.add("{shape_table(clip.takes, fps)}\n")
   missed = never_formed(clip.takes)
   if missed.is_empty() { text.add("Every shape formed.\n") }
-  for name in missed { text.add("Never formed: {name}\n") }
+  spec head = text
+  for i, name in missed {
+    // Without this, the proof takes a long search.
+    invariant text.bytes
+      == head.bytes + missed[..i].flat_map(each => "Never formed: {each}\n".bytes)
+
+    text.add("Never formed: {name}\n")
+  }
+
   text
 }
 
