@@ -63,7 +63,8 @@ Never formed: gull
 END
 
 expect_report "$still"', "length": 2' \
-  '{'"$square"', "allowance": 0.25, "release": 0.25}, {'"$whale"', "at": 1.01, "release": 0}' <<'END'
+  '{'"$square"', "allowance": 0.25, "release": 0.25},
+   {'"$whale"', "at": 1.01, "release": 0}' <<'END'
 48 frames at 24 fps, 2.00 s
 
 shape   starts  first  wait  forming  hold  release  frames  best  needed  outcome
