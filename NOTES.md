@@ -1,5 +1,8 @@
 # Notes
 
+## Open question
+Should a pre-roll be able to use up a shape's hold? The ticket says that the story "plays as usual" there. But a first shape with no `at` can finish forming before frame 0, and the clip would then lose some of its hold, or whole shapes, against rules 1 and 4. Those rules are kept: such a hold begins at once, as always, and lasts until one `hold` after frame 0.
+
 ## Rules that must always hold
 1. My shapes appear in the order that I gave, and none is skipped.
 2. The shapes' frame counts add up to the clip's length, and the folder has just those frames.
@@ -11,18 +14,23 @@
 8. A shape is only called formed, or formed late, if in one frame of its forming or its hold every part that's large enough was as full as its threshold.
 9. A story whose shapes each have one part keeps the frames and likeness.csv that it had before parts counted.
 10. Whatever the seed or grid, a shape is held from its moment for its whole `hold`, and a clip with a `length` has exactly that many frames.
-11. A story with no `at`, no `length` and no list of places makes the same files as it did before there were any.
+11. A story with no `at`, `length`, `preroll` or list of places makes the same files as it did before there were any.
+12. No frame of the pre-roll is saved, and moments and `length` count from the first frame that is.
+13. A story with no `preroll`, or with 0, makes the same files as it did before there was one.
 
 ## Other rules
 - Without a `length`, the clip's length is found, so a shape that forms early makes it shorter, unless it or a later one has a moment.
 - Only two kinds of release give way: the one before a shape that has a moment, and the last in a story that has a `length`.
 - A longer hold, or a cut or stretched release, looks just as if I'd asked for that many frames.
 - Whether a story fits is judged with every shape using its whole allowance. A late shape is reported before a short clip.
-- A shape's `at` may be 0, but never fits, since forming takes at least a frame.
+- An `at` of 0 only fits the first shape, and only if the pre-roll covers its whole allowance.
+- Only the first shape is ever in the pre-roll, since its whole `hold` comes after frame 0. So a pre-roll that's longer than that shape's allowance makes no more room for later shapes, or for a shorter `length`.
+- A clip with a pre-roll has the same frames as the end of one that starts that much sooner, if the first hold doesn't begin before frame 0.
+- A shape's `best` may be from a frame of the pre-roll, and so be higher than any in likeness.csv.
 - A wait has no steering from its first frame, even if the release before it was too short to let go gently.
 - A story has one pipe, for all its shapes. While it rests, it acts just like a source that's one place.
 - A moving pipe leaves an unbroken trail that follows every turn, even between two frames. The faster it goes, the thinner the trail.
-- The first frame's smoke is all puffed where the pipe is at 0 seconds.
+- The smoke of the pre-roll and of frame 0 is all puffed at the pipe's first place.
 - A likeness that equals the threshold passes. It's rounded down to a whole percent first.
 - One passing frame is enough, even if the smoke is only moving through the shape.
 - A shape that first passes during its hold is "formed late". One that passes in neither its forming nor its hold is "never formed".
