@@ -9,12 +9,12 @@ import ./timeline { Timeline }
 pub fn shoot(tale: Story, folder: io.Folder) -> Timeline uses files {
   // The frames that are saved are numbered from 0 with no gap, and are as many as the clip is long.
   claim before output.save_frame(_, number, _) { number == output.save_frame.calls.size }
-  claim if succeeds { output.save_frame.calls.size == result.length }
+  claim if succeeds { output.save_frame.calls.size == result.length() }
 
   // The clip has the story's shapes in the story's order, and each had its whole hold.
   claim if succeeds {
     result.takes.size == tale.cues.size and every i, each in result.takes {
-      each.cue == tale.cues[i] and each.kept_its_times(result.length)
+      each.cue == tale.cues[i] and each.kept_its_times(result.length())
     }
   }
 
@@ -24,7 +24,7 @@ pub fn shoot(tale: Story, folder: io.Folder) -> Timeline uses files {
     every i, cue in tale.cues { shot.suits(i, cue) }
   }
 
-  claim if succeeds and tale.length is some(frames) { result.length == frames }
+  claim if succeeds and tale.length is some(frames) { result.length() == frames }
   claim if succeeds {
     result.asked_length == tale.length and every i, each in result.takes {
       if result.keeps_release(i) { each.releasing.size == each.cue.release }
@@ -49,8 +49,8 @@ pub fn shoot(tale: Story, folder: io.Folder) -> Timeline uses files {
 
   // Each frame has the likeness that was measured for it.
   claim if succeeds {
-    result.likenesses().size == result.length
-      and Stage.advance.calls.size == result.length
+    result.likenesses().size == result.length()
+      and Stage.advance.calls.size == result.length()
       and every Stage.advance(_, shot) returned measured {
         result.likenesses().get(shot.number) == measured
       }
@@ -86,7 +86,7 @@ pub fn shoot(tale: Story, folder: io.Folder) -> Timeline uses files {
   var clip = Timeline.new(tale.cues, tale.length), room = Stage.new(tale)
   while clip.next_shot() is some(shot) {
     invariant identical(room.tale, tale) and clip.asked_length == tale.length
-    invariant clip.length == output.save_frame.calls.size
+    invariant clip.length() == output.save_frame.calls.size
     invariant if clip.next_shot() is some(next) { next.starts_afresh() or room.aim == next.shape }
     invariant clip.takes.size == tale.cues.size
       and every i, each in clip.takes { each.cue == tale.cues[i] }

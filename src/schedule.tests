@@ -24,3 +24,17 @@ test "what follows a moment is counted from it" {
 test "the first misfit is the one that's given" {
   expect first_misfit([due("whale", 1), due("gull", 1)], 1) == :too_soon("whale", 3)
 }
+
+test "forming in the pre-roll makes room for a moment or a length" {
+  expect first_misfit([due("whale", 0)], none, preroll: 2) == :too_soon("whale", 1)
+  expect first_misfit([due("whale", 0)], none, preroll: each(3, 99)) is none
+  expect first_misfit([ship, ship], 11, preroll: 2) == :too_short(12)
+  expect first_misfit([ship, ship], 12, preroll: 2) is none
+}
+
+test "however long the pre-roll is, every hold needs room in the clip" {
+  preroll = each(3, 4, 86_400_000)
+  expect first_misfit([ship], 1, preroll) == :too_short(2)
+  expect first_misfit([ship, due("whale", 4)], none, preroll) == :too_soon("whale", 5)
+  expect first_misfit([ship, due("whale", 5)], 7, preroll) is none
+}

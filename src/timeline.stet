@@ -1,5 +1,6 @@
 // Decides what each frame of the clip is for. It knows nothing of smoke: it's only told how well
-// each finished frame matched its shape.
+// each finished frame matched its shape. The clip starts at frame 0, so a pre-roll's frames have
+// negative numbers.
 import ./schedule
 
 pub type Percent = Int where 0 <= it <= 100
@@ -21,11 +22,11 @@ pub type Outcome = formed | formed_late | never_formed
 // How a shape's release ends. A number is the first frame that's no longer the shape's.
 pub type Ending = as_asked | cut_at(Size) | exactly_at(Size)
 
-// One shape's part of the clip so far, as the likeness of each frame in each phase.
+// One shape's part of the story so far, as the likeness of each frame in each phase.
 pub type Take {
   pub readonly cue: Cue,
   pub readonly ending: Ending,
-  pub readonly first: Size,  // its first frame, or until its turn comes, the latest that could be
+  pub readonly first: Int,  // its first frame, or until its turn comes, the latest that could be
   pub readonly waiting: List<Percent> = [],
   pub readonly forming: List<Percent> = [],
   pub readonly holding: List<Percent> = [],
@@ -56,7 +57,9 @@ pub fn Take.frame_count(self) -> Int {
 pub spec fn Take.likenesses(self) -> [Percent] { @waiting + @forming + @holding + @releasing }
 
 // The frame after its hold, if it uses its whole allowance.
-spec fn Take.latest_let_go(self) -> Int { (@cue.moment else (@first + @cue.allowance)) + @cue.hold }
+spec fn Take.latest_let_go(self) -> Int {
+  (@cue.moment else max(@first + @cue.allowance, 0)) + @cue.hold
+}
 
 // The frame after its release, in that case.
 spec fn Take.latest_end(self) -> Int {
@@ -71,10 +74,12 @@ pub fn Take.wait_length(self) -> Int {
   if @cue.moment is some(moment) { moment - @cue.allowance - @first } else { 0 }
 }
 
-// A shape that forms before its moment is held that much longer. So this and the release's length
-// are only settled once the forming is over.
+// A shape that forms before its moment is held that much longer, and so is one that forms before
+// the clip starts, or it would hardly be seen. So this and the release's length are only settled
+// once the forming is over.
 pub fn Take.hold_length(self) -> Int {
-  if @cue.moment is none { @cue.hold } else { @cue.hold + @cue.allowance - @forming.size }
+  if @cue.moment is none { return @cue.hold + max(-(@first + @forming.size), 0) }
+  @cue.hold + @cue.allowance - @forming.size
 }
 
 pub fn Take.release_length(self) -> Int {
@@ -144,7 +149,7 @@ pub fn Take.outcome(self) -> Outcome {
 
 // A frame that's to be made. `number` is its place in the clip, `shape` is the place of its cue,
 // and `frames_in` is its place in its phase. All count from 0.
-pub data Shot { number: Size, shape: Size, phase: Phase, frames_in: Size }
+pub data Shot { number: Int, shape: Size, phase: Phase, frames_in: Size }
 
 // Returns true for a shape's first frame, and for the first of its forming if it waited.
 pub fn Shot.starts_afresh(self) -> Bool { @phase is :waiting | :forming and @frames_in == 0 }
@@ -159,12 +164,13 @@ pub spec fn Shot.suits(self, shape: Int, cue: Cue) -> Bool {
 
 pub type Timeline {
   pub readonly takes: List<Take>,
-  pub readonly length: Size = 0,
+  pub readonly next_frame: Int,
+  pub readonly preroll: ProofOnly<Size>,
   pub readonly asked_length: ProofOnly<Size?>,
   current: Size = 0,
 }
-  // The shapes' frame counts add up to the clip's length.
-  claim @length == @takes.sum(each => each.frame_count())
+  // Every frame so far belongs to a shape.
+  claim @preroll + @next_frame == @takes.sum(each => each.frame_count())
   // The shapes before the current one are over, and those after it haven't had a frame.
   claim @current <= @takes.size
   claim every i, each in @takes { (each.next_phase() is none) == (i < @current) }
@@ -172,7 +178,7 @@ pub type Timeline {
     if i > @current { each.frame_count() == 0 }
   }
   // Each shape starts where the one before it stops, and those to come have room.
-  claim if @takes.size > 0 { @takes[0].first == 0 }
+  claim if @takes.size > 0 { @takes[0].first == -@preroll }
   claim every i in 1..@takes.size {
     if i <= @current {
       @takes[i].first == @takes[i - 1].first + @takes[i - 1].frame_count()
@@ -182,10 +188,10 @@ pub type Timeline {
   }
   claim if @takes.size > 0 {
     latest = @takes[min(@current, @takes.size - 1)]
-    @length == latest.first + latest.frame_count()
+    @next_frame == latest.first + latest.frame_count()
   }
   claim every i, each in @takes {
-    if i < @current { each.first + each.frame_count() <= @length }
+    if i < @current { each.first + each.frame_count() <= @next_frame }
   }
   // A release only gives way to the next shape's moment, or to the clip's length.
   claim every i, each in @takes {
@@ -198,27 +204,32 @@ pub type Timeline {
     }
   }
 
+// The number of frames so far that are in the clip.
+pub fn Timeline.length(self) -> Size { max(@next_frame, 0) }
+
 pub spec fn Timeline.keeps_release(self, shape: Int) -> Bool {
   if @takes.get(shape + 1) is some(next) { next.cue.moment is none } else { @asked_length is none }
 }
 
-// The likeness of each frame so far, in the clip's order.
+// The likeness of each frame so far, in order, starting with the pre-roll's.
 pub spec fn Timeline.likenesses(self) -> [Percent] { @takes.flat_map(each => each.likenesses()) }
 
 // `length` is the number of frames that the clip has to have, if there is one.
-pub fn Timeline.new(cues: [Cue], length: Size? = none) -> Timeline {
-  require schedule.first_misfit(cues, length) is none
+pub fn Timeline.new(cues: [Cue], length: Size? = none, preroll: Size = 0) -> Timeline {
+  require schedule.first_misfit(cues, length, preroll) is none
   claim result.likenesses() == []
-  claim result.length == 0 and result.takes.size == cues.size
+  claim result.next_frame == -preroll and result.takes.size == cues.size
   claim every i, cue in cues { result.takes[i].cue == cue }
-  claim result.asked_length == length
+  claim result.asked_length == length and result.preroll == preroll
 
-  ready = schedule.ready_frames(cues)
+  ready = schedule.ready_frames(cues, preroll)
   Timeline {
     takes: List.filled_by(cues.size, i => {
-      first = if i == 0 { 0 } else { (cues[i].moment else ready[i]) - cues[i].allowance }
+      first = if i == 0 { -preroll } else { (cues[i].moment else ready[i]) - cues[i].allowance }
       Take { cue: cues[i], ending: ending_of(cues, i, length), first }
     }),
+    next_frame: -preroll,
+    preroll: proof_only(preroll),
     asked_length: proof_only(length),
   }
 }
@@ -242,7 +253,7 @@ pub fn Timeline.next_shot(self) -> Shot? {
 
   // A frame goes to the first shape that isn't over.
   claim if result is some(shot) {
-    shot.number == @length
+    shot.number == @next_frame
       and shot.shape < @takes.size
       and @takes[shot.shape].next_phase() == shot.phase
       and every i in 0..shot.shape { @takes[i].next_phase() is none }
@@ -257,13 +268,13 @@ pub fn Timeline.next_shot(self) -> Shot? {
   // By then each shape has kept its times, and the clip has the length that was asked for.
   claim if result is none {
     every i, each in @takes {
-      each.kept_its_times(@length)
+      each.kept_its_times(@length())
         and if @keeps_release(i) { each.releasing.size == each.cue.release }
     }
   }
 
   claim if result is none and @takes.size > 0 and @asked_length is some(frames) {
-    @length == frames
+    @length() == frames
   }
 
   claim if result is some(shot) {
@@ -271,7 +282,7 @@ pub fn Timeline.next_shot(self) -> Shot? {
   }
 
   // A shape whose turn hasn't come yet can't be due.
-  prove every i in @current + 1..@takes.size { @length < @takes[i].first }
+  prove every i in @current + 1..@takes.size { @next_frame < @takes[i].first }
 
   current = try @takes.get(@current)
   phase = current.next_phase() else panic("the current shape isn't over")
@@ -282,16 +293,16 @@ pub fn Timeline.next_shot(self) -> Shot? {
     :releasing => current.releasing.size
   }
 
-  Shot { number: @length, shape: @current, phase, frames_in }
+  Shot { number: @next_frame, shape: @current, phase, frames_in }
 }
 
 // Records that the next shot has been made, and how well it matched its shape.
 pub fn Timeline.record(edit self, likeness: Percent) {
   require @next_shot() is not none
   claim @likenesses() == (old self).likenesses() + [likeness]
-  claim @length == old @length + 1 and @takes.size == (old @takes).size
+  claim @next_frame == old @next_frame + 1 and @takes.size == (old @takes).size
   claim every i, each in @takes { each.cue == (old @takes)[i].cue }
-  claim @asked_length == old @asked_length
+  claim @asked_length == old @asked_length and @preroll == old @preroll
 
   // The likeness goes to that shot's shape, and to no other.
   claim if (old self).next_shot() is some(shot) {
@@ -311,10 +322,10 @@ pub fn Timeline.record(edit self, likeness: Percent) {
   }
 
   @takes[@current].record(likeness)
-  @length += 1
+  @next_frame += 1
   if @takes[@current].next_phase() is none {
     @current += 1
-    if @current < @takes.size { @takes[@current].first = @length }
+    if @current < @takes.size { @takes[@current].first = @next_frame }
   }
 
   proof goes_last(old @takes, @takes, old @current, likeness)

@@ -1,11 +1,16 @@
 const ship = Cue { name: "ship", threshold: 80, allowance: 3, hold: 2, release: 1 }
 
 // Plays a whole clip, whose frames have these likenesses and then 0.
-fn play(cues: [Cue], likenesses: [Percent], length: Size? = none) -> (Timeline, List<Shot>) {
-  var timeline = Timeline.new(cues, length), shots = List<Shot>()
+fn play(
+  cues: [Cue],
+  likenesses: [Percent],
+  length: Size? = none,
+  preroll: Size = 0,
+) -> (Timeline, List<Shot>) {
+  var timeline = Timeline.new(cues, length, preroll), shots = List<Shot>()
   while timeline.next_shot() is some(shot) {
     shots.push(shot)
-    timeline.record(likenesses.get(shot.number) else 0)
+    timeline.record(likenesses.get(preroll + shot.number) else 0)
   }
 
   (timeline, shots)
@@ -64,6 +69,39 @@ test "a likeness in a wait doesn't count" {
   expect timeline.takes[0].outcome() == :never_formed and timeline.takes[0].best() == 10
 }
 
+// Returns those letters, with a bar between the pre-roll and the clip.
+fn with_preroll(preroll: Size, cues: [Cue], likenesses: [Percent], length: Size? = none) -> Text {
+  (_, shots) = play(cues, likenesses, length, preroll)
+  expect shots[preroll].number == 0
+  "{letters(shots[..preroll])}|{letters(shots[preroll..])}"
+}
+
+test "forming in the pre-roll uses up allowance" {
+  expect with_preroll(2, [ship], []) == "ff|fhhr"
+  expect with_preroll(3, [ship], []) == "fff|hhr"
+}
+
+test "moments and a length count from the end of the pre-roll" {
+  expect with_preroll(3, [Cue { ..ship, moment: 1 }], [], 5) == "wff|fhhrr"
+  expect with_preroll(1, [Cue { ..ship, moment: 4 }], []) == "w|wfffhhr"
+  expect with_preroll(3, [Cue { ..ship, moment: 0 }], [80]) == "fhh|hhr"
+}
+
+test "a pre-roll never uses up a hold, or a whole shape" {
+  expect with_preroll(2, [ship], [80]) == "fh|hhr"
+  expect with_preroll(9, [ship, ship], []) == "fffhhhhhh|hhrfffhhr"
+  expect with_preroll(9, [ship, ship], [80], 8) == "fhhhhhhhh|hhrfffhh"
+}
+
+test "the pre-roll's frames count toward the best and the outcome, unless they're a wait's" {
+  formed = play([ship], [80, 90], preroll: 3).0.takes[0]
+  expect (formed.outcome(), formed.best()) == (:formed, 90)
+  late = play([ship], [0, 0, 0, 85], preroll: 4).0.takes[0]
+  expect (late.outcome(), late.best()) == (:formed_late, 85)
+  waited = play([Cue { ..ship, moment: 0 }], [99, 10], preroll: 4).0.takes[0]
+  expect (waited.outcome(), waited.best()) == (:never_formed, 10)
+}
+
 type Few = Int where 1 <= it <= 4
 data SmallCue { threshold: Percent, allowance: Few, hold: Few, release: Few }
 
@@ -88,21 +126,23 @@ test "the shots match a plain reading of the spec" (small: List<SmallCue>, seen:
 
   (timeline, shots) = play(cues, seen)
   expect shots == expected
-  expect timeline.length == expected.size
+  expect timeline.length() == expected.size
 }
 
-// Lays out a clip by the ticket's words. A release that would run on too long is taken back again.
-// Fails with the first misfit, if more than a release would have to go.
-fn plain_shots(cues: [Cue], length: Size?, seen: [Percent]) -> List<Shot> {
+// Lays out a clip by the tickets' words, from the start of its pre-roll. A release that would run
+// on too long is taken back again. Fails with the first misfit, if more than a release would have
+// to go.
+fn plain_shots(cues: [Cue], length: Size?, preroll: Size, seen: [Percent]) -> List<Shot> {
   var shots = List<Shot>()
   for shape, cue in cues {
     if cue.moment is some(moment) {
-      while shots.size > moment - cue.allowance and ends_in_release(shots) { _ = shots.pop() }
-      if shots.size > moment - cue.allowance {
-        fail schedule.Misfit.too_soon(cue.name, shots.size + cue.allowance)
+      start = preroll + moment - cue.allowance
+      while shots.size > start and ends_in_release(shots) { _ = shots.pop() }
+      if shots.size > start {
+        fail schedule.Misfit.too_soon(cue.name, shots.size - preroll + cue.allowance)
       }
 
-      while shots.size < moment - cue.allowance { add_shot(edit shots, shape, :waiting) }
+      while shots.size < start { add_shot(edit shots, shape, :waiting) }
     }
 
     for _ in 0..cue.allowance {
@@ -110,18 +150,23 @@ fn plain_shots(cues: [Cue], length: Size?, seen: [Percent]) -> List<Shot> {
       if (seen.get(shots.size - 1) else 0) >= cue.threshold { break }
     }
 
-    last_held = (cue.moment else shots.size) + cue.hold - 1
-    while shots.size <= last_held { add_shot(edit shots, shape, :holding) }
+    // The hold goes on until enough of it has been seen, from its moment if it has one.
+    var shown = 0
+    while shown < cue.hold {
+      if shots.size - preroll >= (cue.moment else 0) { shown += 1 }
+      add_shot(edit shots, shape, :holding)
+    }
+
     for _ in 0..cue.release { add_shot(edit shots, shape, :releasing) }
   }
 
   if length is some(frames) {
-    while shots.size > frames and ends_in_release(shots) { _ = shots.pop() }
-    if shots.size > frames { fail schedule.Misfit.too_short(shots.size) }
-    while shots.size < frames { add_shot(edit shots, cues.size - 1, :releasing) }
+    while shots.size - preroll > frames and ends_in_release(shots) { _ = shots.pop() }
+    if shots.size - preroll > frames { fail schedule.Misfit.too_short(shots.size - preroll) }
+    while shots.size - preroll < frames { add_shot(edit shots, cues.size - 1, :releasing) }
   }
 
-  shots
+  shots.map(shot => Shot { ..shot, number: shot.number - preroll })
 }
 
 fn ends_in_release(shots: [Shot]) -> Bool { shots.last()?.phase == :releasing }
@@ -135,7 +180,7 @@ fn add_shot(edit shots: List<Shot>, shape: Size, phase: Phase) {
 type Slack = Int where 0 <= it <= 12
 data TimedCue { allowance: Few, hold: Few, release: Few, slack: Slack? }
 
-test "moments and a length match a plain reading of the ticket" (
+test "moments, a length and a pre-roll match a plain reading of the tickets" (
   timed: [TimedCue; 4],
   count: Few,
   slack: Slack?,
@@ -148,14 +193,15 @@ test "moments and a length match a plain reading of the ticket" (
   })
 
   length: Size? = slack.map(frames => Size(7 * count + frames))
-  _ = plain_shots(cues, length, []) catch misfit {
-    expect schedule.first_misfit(cues, length) == misfit
+  preroll = each(0, 1, 2, 4, 13)
+  _ = plain_shots(cues, length, preroll, []) catch misfit {
+    expect schedule.first_misfit(cues, length, preroll) == misfit
     return
   }
 
-  expect schedule.first_misfit(cues, length) is none
+  expect schedule.first_misfit(cues, length, preroll) is none
   seen = passes.map(is_passing => Percent(if is_passing { 50 } else { 49 }))
-  (timeline, shots) = play(cues, seen, length)
-  expect shots == plain_shots(cues, length, seen)
-  expect timeline.length == shots.size
+  (timeline, shots) = play(cues, seen, length, preroll)
+  expect shots == plain_shots(cues, length, preroll, seen)
+  expect timeline.length() == shots.size - preroll
 }
