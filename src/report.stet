@@ -1,4 +1,4 @@
-// Writes the timing report.
+// Writes the timing report. Its times and counts leave out the pre-roll.
 import unicode
 import ./story { FrameRate }
 import ./timeline { Outcome, Take, Timeline }
@@ -47,17 +47,17 @@ fn shape_table(takes: [Take], fps: FrameRate) -> Text {
       each.cue.name,
       seconds(first, fps),
       "{first}",
-      "{each.waiting.size}",
-      "{each.forming.size}",
-      "{each.holding.size}",
-      "{each.releasing.size}",
-      "{each.frame_count()}",
+      "{each.saved(:waiting).size}",
+      "{each.saved(:forming).size}",
+      "{each.saved(:holding).size}",
+      "{each.saved(:releasing).size}",
+      "{each.saved_count()}",
       "{each.best()}%",
       "{each.cue.threshold}%",
       describe(each.outcome()),
     ])
 
-    first += each.frame_count()
+    first += each.saved_count()
   }
 
   if takes.all(each => each.cue.moment is none) {
@@ -99,10 +99,10 @@ pub fn likeness_log(clip: Timeline) -> Text {
   var text = "frame,shape,phase,likeness\n", frame = 0
   for index, each in clip.takes {
     for (phase, likenesses) in [
-      ("wait", each.waiting),
-      ("forming", each.forming),
-      ("hold", each.holding),
-      ("release", each.releasing),
+      ("wait", each.saved(:waiting)),
+      ("forming", each.saved(:forming)),
+      ("hold", each.saved(:holding)),
+      ("release", each.saved(:releasing)),
     ] {
       for likeness in likenesses {
         text.add("{frame},{index + 1},{phase},{likeness}\n")

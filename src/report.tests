@@ -121,3 +121,65 @@ test "with a moment, the table has a wait column, and gives the frames that were
 
     """
 }
+
+fn clip_with_preroll(preroll: Size, moment: Size?, likenesses: [Percent]) -> Timeline {
+  ship = Cue { name: "ship", threshold: 80, allowance: 3, hold: 1, release: 1 }
+  var clip = Timeline.new([Cue { ..ship, moment }, Cue { ..ship, name: "whale" }], none, preroll)
+  while clip.next_shot() is some(shot) { clip.record(likenesses.get(preroll + shot.number) else 0) }
+  clip
+}
+
+test "the counts and the log leave out the pre-roll, but the best and the outcome don't" {
+  clip = clip_with_preroll(3, none, [10, 85, 95, 70, 30, 80, 81, 9])
+  expect timing(clip, 10) == """
+    5 frames at 10 fps, 0.50 s
+
+    shape  starts  first  forming  hold  release  frames  best  needed  outcome
+    ship   0.00 s      0        0     1        1       2   95%     80%  formed
+    whale  0.20 s      2        1     1        1       3   81%     80%  formed
+
+    Every shape formed.
+
+    """
+
+  expect likeness_log(clip) == """
+    frame,shape,phase,likeness
+    0,1,hold,70
+    1,1,release,30
+    2,2,forming,80
+    3,2,hold,81
+    4,2,release,9
+
+    """
+}
+
+type Few = Int where 0 <= it <= 8
+
+test "wherever the pre-roll ends, the table and the log have just the frames after it" (
+  preroll: Few,
+  moment: Few?,
+  seen: [NearThreshold; 20],
+) {
+  likenesses = seen.map(likeness => Percent(likeness))
+  clip = clip_with_preroll(preroll, moment.map(frame => Size(max(frame, 3 - preroll))), likenesses)
+  log = likeness_log(clip).lines()[1..].map(line => line.split(',').list())
+  expect log.size == clip.length()
+  for frame, cells in log {
+    expect cells[0] == "{frame}" and cells[3] == "{seen.get(preroll + frame) else 0}"
+  }
+
+  phases: List<Str> = ["wait", "forming", "hold", "release"]
+  var first = 0
+  for i, line in timing(clip, 1).lines()[3..5] {
+    frames = log.filter(cells => cells[1] == "{i + 1}")
+    counts = phases.map(phase => "{frames.count(cells => cells[2] == phase)}")
+    columns = counts[(if moment is none { 1 } else { 0 })..].join(" ")
+    expect line.words()
+      .list()[1..]
+      .join(" ")
+      .starts_with("{first}.00 s {first} {columns} {frames.size} ")
+    first += frames.size
+  }
+
+  expect first == log.size
+}

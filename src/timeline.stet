@@ -56,6 +56,24 @@ pub fn Take.frame_count(self) -> Int {
 
 pub spec fn Take.likenesses(self) -> [Percent] { @waiting + @forming + @holding + @releasing }
 
+// The likenesses of those frames of a phase that are in the clip, and not in the pre-roll.
+pub fn Take.saved(self, phase: Phase) -> [Percent] {
+  match phase {
+    :waiting => from_frame_zero(@waiting, @first)
+    :forming => from_frame_zero(@forming, @first + @waiting.size)
+    :holding => from_frame_zero(@holding, @first + @waiting.size + @forming.size)
+    :releasing => @releasing  // The hold before it always reaches into the clip.
+  }
+}
+
+fn from_frame_zero(likenesses: [Percent], first: Int) -> [Percent] {
+  likenesses[(-first).clamp(0, likenesses.size)..]
+}
+
+pub fn Take.saved_count(self) -> Int {
+  @saved(:waiting).size + @saved(:forming).size + @saved(:holding).size + @saved(:releasing).size
+}
+
 // The frame after its hold, if it uses its whole allowance.
 spec fn Take.latest_let_go(self) -> Int {
   (@cue.moment else max(@first + @cue.allowance, 0)) + @cue.hold
