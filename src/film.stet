@@ -11,6 +11,11 @@ pub fn shoot(tale: Story, folder: io.Folder) -> Timeline uses files {
   claim before output.save_frame(_, number, _) { number == output.save_frame.calls.size }
   claim if succeeds { output.save_frame.calls.size == result.length() }
 
+  // The whole pre-roll is played before the first of them, and none of it is saved.
+  claim before output.save_frame(_, number, _) {
+    Stage.advance.calls.size == tale.preroll + number + 1
+  }
+
   // The clip has the story's shapes in the story's order, and each had its whole hold.
   claim if succeeds {
     result.takes.size == tale.cues.size and every i, each in result.takes {
@@ -49,10 +54,10 @@ pub fn shoot(tale: Story, folder: io.Folder) -> Timeline uses files {
 
   // Each frame has the likeness that was measured for it.
   claim if succeeds {
-    result.likenesses().size == result.length()
-      and Stage.advance.calls.size == result.length()
+    result.likenesses().size == tale.preroll + result.length()
+      and Stage.advance.calls.size == tale.preroll + result.length()
       and every Stage.advance(_, shot) returned measured {
-        result.likenesses().get(shot.number) == measured
+        result.likenesses().get(tale.preroll + shot.number) == measured
       }
   }
 
@@ -76,17 +81,17 @@ pub fn shoot(tale: Story, folder: io.Folder) -> Timeline uses files {
 
   // A frame's smoke is only puffed where the pipe has been since the frame before.
   claim before Smoke.puff(_, at, radius, _) {
-    (frame, fps) = (output.save_frame.calls.size, F64(tale.fps))
+    (frame, fps) = (Timeline.record.calls.size - tale.preroll, F64(tale.fps))
     stage.is_at_source(tale, F64(frame - 1) / fps, F64(frame) / fps, at, radius)
   }
 
   // The clip depends on nothing but the story: it reads no file, clock or random number.
   claim never uses files except [output.save_frame]
 
-  var clip = Timeline.new(tale.cues, tale.length), room = Stage.new(tale)
+  var clip = Timeline.new(tale.cues, tale.length, tale.preroll), room = Stage.new(tale)
   while clip.next_shot() is some(shot) {
     invariant identical(room.tale, tale) and clip.asked_length == tale.length
-    invariant clip.length() == output.save_frame.calls.size
+    invariant clip.preroll == tale.preroll and clip.length() == output.save_frame.calls.size
     invariant if clip.next_shot() is some(next) { next.starts_afresh() or room.aim == next.shape }
     invariant clip.takes.size == tale.cues.size
       and every i, each in clip.takes { each.cue == tale.cues[i] }
@@ -105,7 +110,7 @@ pub fn shoot(tale: Story, folder: io.Folder) -> Timeline uses files {
 
     prove every i, cue in tale.cues { shot.suits(i, cue) }
     likeness = room.advance(shot)
-    output.save_frame(folder, shot.number, room.picture())
+    if shot.number >= 0 { output.save_frame(folder, shot.number, room.picture()) }
     clip.record(likeness)
   }
 

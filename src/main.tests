@@ -386,3 +386,43 @@ test "a story that doesn't fit exits with 2, and leaves an earlier clip alone" w
     expect folder_now() == earlier
   })
 }
+
+test "a pre-roll's frames are played as usual, and only the rest are saved" with scenarios {
+  run_as_written()
+  with_tool(() => {
+    times = `"allowance": 0.3, "hold": 0.2, "release": 0.1, "at": 0.`
+    whole = frames_of(near_pipe(times + "5"))
+    preroll = each(0..=5)
+    rest = frames_of(near_pipe(times + "{5 - preroll}", `"preroll": 0.` + "{preroll}, "))
+    expect whole.size == 8 and rest == whole[preroll..]
+    for number in 0..9 { expect has_frame(number) == (number < rest.size) }
+  })
+}
+
+test "a shape that forms in the pre-roll still has its whole hold in the clip" with scenarios {
+  run_as_written()
+  with_tool(() => {
+    times = `"allowance": 0.3, "release": 0.1, "hold": 0.`
+    shown = frames_of(near_pipe(times + "2", `"preroll": 0.7, `))
+    expect read_file("clip/likeness.csv")?.count(",hold,") == 2
+    expect shown.size == 3 and shown == frames_of(near_pipe(times + "8"))[7..]
+  })
+}
+
+test "the pipe rests through the pre-roll, and its times count from frame 0" with scenarios {
+  run_as_written()
+  with_tool(() => {
+    times = `"allowance": 0.1, "hold": 1.6, "release": 0`
+    place = `{"x": 8, "y": 12}`
+    way = `[{"at": FROM, "x": 8, "y": 12}, {"at": TO, "x": 2, "y": 14}]`
+    story = near_pipe(times).replace(`"fps": 10`, `"fps": 8`)
+    whole = frames_of(story.replace(place, way.replace("FROM", "1.25").replace("TO", "1.5")))
+    rest = frames_of(
+      near_pipe(times.replace("1.6", "0.5"), `"preroll": 1.25, `)
+        .replace(`"fps": 10`, `"fps": 8`)
+        .replace(place, way.replace("FROM", "0").replace("TO", "0.25"))
+    )
+
+    expect rest.size == 4 and rest == whole[10..]
+  })
+}

@@ -37,10 +37,10 @@ pub fn Pipe.place_at(self, time: F64) -> Point {
 }
 
 // A stretch of time, such as a frame or a step of the simulation.
-pub data Interval { from: F64, to: F64 } where -1.0 <= from <= to <= 1.0e18
+pub data Interval { from: F64, to: F64 } where -1.0e18 <= from <= to <= 1.0e18
 
 // The time from the frame before to this one.
-pub fn Interval.of_frame(number: Size, fps: Int) -> Interval {
+pub fn Interval.of_frame(number: Int, fps: Int) -> Interval {
   Interval { from: F64(number - 1) / F64(fps), to: F64(number) / F64(fps) }
 }
 

@@ -37,7 +37,7 @@ pub type Stage {
   guide: Guide,
   in_view: Field,
   steps_taken: Int = 0,
-  pub readonly frame: Size = 0,                       // the number of the latest
+  pub readonly frame: Int = 0,                        // the number of the latest
   pub readonly aim: ProofOnly<Size> = proof_only(0),  // the shape that the guide is for
 }
   // The guide has that shape's own outline and parts.

@@ -39,6 +39,7 @@ data StoryFile {
   grid: Resolution = 160,
   seed: u16 = 0,
   length: Seconds?,
+  preroll: SecondsOrZero = 0.0,
   source: Source,
   shapes: List<Shape>,
 }
@@ -54,10 +55,14 @@ pub data Story {
   fps: FrameRate,
   seed: u16,
   length: Size? = none,  // in frames
+  preroll: Size = 0,     // the frames that are played before frame 0
   source: Pipe,
   cues: List<Cue>,
   outlines: List<Outline>,
-} where cues.size == outlines.size and cues.size > 0 and schedule.first_misfit(cues, length) is none
+}
+  where cues.size == outlines.size
+    and cues.size > 0
+    and schedule.first_misfit(cues, length, preroll) is none
 
 pub data Mistake { message: Text }
 
@@ -169,6 +174,7 @@ pub fn parse(text: [u8]) -> Story uses nothing {
   claim if succeeds and json.decode_strict<StoryFile>(text) returns written {
     result.fps == written.fps
       and is_nearest_if_given(result.length, written.length, written.fps)
+      and is_nearest_frame(result.preroll, written.preroll, written.fps)
       and result.cues.size == written.shapes.size
       and every i, shape in written.shapes { shape.is_cued_by(result.cues[i], written.fps) }
   }
@@ -193,9 +199,10 @@ pub fn parse(text: [u8]) -> Story uses nothing {
   outlines = file.shapes.map(shape => shape.drawn(grid))
   cues = file.shapes.map(shape => shape.cue(file.fps))
   length = to_frames_if_given(file.length, file.fps)
-  if schedule.first_misfit(cues, length) is some(misfit) {
+  preroll = to_frames(file.preroll, file.fps)
+  if schedule.first_misfit(cues, length, preroll) is some(misfit) {
     fail Mistake { message: describe(misfit) }
   }
 
-  Story { layout: grid, fps: file.fps, seed: file.seed, length, source, cues, outlines }
+  Story { layout: grid, fps: file.fps, seed: file.seed, length, preroll, source, cues, outlines }
 }

@@ -94,6 +94,36 @@ test "a moment is rounded like other times, and refused if the shape can't be re
   expect mistake(`"hold"`, `"at": null, "hold"`).starts_with(`"shapes[1].at": `)
 }
 
+fn with_preroll(seconds: Str) -> Text { `"preroll": ` + seconds + `, "shapes"` }
+
+test "a pre-roll is rounded like other times, and is 0 by default" {
+  expect parse(sample).preroll == 0
+  for (seconds, frames) in [
+    ("0", 0),
+    ("0.001", 1),
+    ("2.02", 48),
+    ("2.03", 49),
+    ("86400", 2_073_600),
+  ] {
+    expect parse(sample.replace(`"shapes"`, with_preroll(seconds))).preroll == frames
+  }
+}
+
+test "a bad pre-roll is refused by name" {
+  expect mistake(`"shapes"`, with_preroll(each("-1", "-0.001", "86400.1", `"NaN"`)))
+    == `"preroll": must be from 0 seconds to a day`
+  expect mistake(`"shapes"`, with_preroll(each("null", "true", `"long"`, "[2]")))
+    .starts_with(`"preroll": `)
+}
+
+test "a ship with an allowance of 6 seconds fits at 3 if the pre-roll has the other 3" {
+  early = sample.replace(`"allowance": 4`, `"allowance": 6, "at": 3`)
+  expect parse(early.replace(`"shapes"`, with_preroll("3"))).cues[0].moment == 72
+  expect parse(early.replace(`"shapes"`, with_preroll("2.95"))) fails Mistake {
+    message: "ship can't be ready before frame 73",
+  }
+}
+
 const one_place = `{"x": 9, "y": 470}`
 const two_places = `[{"at": 0.01, "x": 0, "y": 480}, {"at": 86400, "x": 640, "y": 0}]`
 

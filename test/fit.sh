@@ -1,6 +1,6 @@
 #!/bin/sh
-# Runs short stories that have moments, a length or a moving pipe, at their real size. The square is
-# at the pipe, so it forms at once, and the other shapes are too far off to form.
+# Runs short stories that have moments, a length, a moving pipe or a pre-roll, at their real size.
+# The square is at the pipe, so it forms at once, and the other shapes are too far off to form.
 set -eu
 
 times='"allowance": 0.25, "hold": 0.25'
@@ -93,3 +93,68 @@ expect_refused "$still"', "length": 1.2' '{'"$ship"', "at": 1}' 'the clip needs 
 
 expect_refused '"source": [{"at": 1, "x": 100, "y": 400}, {"at": 1, "x": 200, "y": 400}]' \
   '{'"$ship"'}' "the source's times don't increase"
+
+slow_ship='"name": "ship", "outline": "M560 40h40v40h-40z", "allowance": 0.5, "hold": 0.25,
+  "release": 0.25'
+
+expect_report "$still"', "preroll": 0.25' '{'"$slow_ship"'}, {'"$whale"', "release": 0}' <<'END'
+30 frames at 24 fps, 1.25 s
+
+shape  starts  first  forming  hold  release  frames  best  needed  outcome
+ship   0.00 s      0        6     6        6      18    0%     75%  never formed
+whale  0.75 s     18        6     6        0      12    0%     75%  never formed
+
+Never formed: ship
+Never formed: whale
+END
+
+expect_report "$still"', "preroll": 0.5' '{'"$ship"', "at": 0.5, "release": 0.25}' <<'END'
+24 frames at 24 fps, 1.00 s
+
+shape  starts  first  wait  forming  hold  release  frames  best  needed  outcome
+ship   0.00 s      0     6        6     6        6      24    0%     75%  never formed
+
+Never formed: ship
+END
+
+expect_report "$still"', "preroll": 0.5, "length": 1.5' \
+  '{'"$slow_ship"', "at": 0.25}, {'"$whale"', "at": 1, "release": 0}' <<'END'
+36 frames at 24 fps, 1.50 s
+
+shape  starts  first  wait  forming  hold  release  frames  best  needed  outcome
+ship   0.00 s      0     0        6     6        6      18    0%     75%  never formed
+whale  0.75 s     18     0        6     6        6      18    0%     75%  never formed
+
+Never formed: ship
+Never formed: whale
+END
+
+expect_report "$still"', "preroll": 0.25' \
+  '{'"$square"', "allowance": 0.25, "at": 0, "release": 0.25}' <<'END'
+12 frames at 24 fps, 0.50 s
+
+shape   starts  first  wait  forming  hold  release  frames  best  needed  outcome
+square  0.00 s      0     0        0     6        6      12   40%      1%  formed
+
+Every shape formed.
+END
+
+drifting='"source": [{"at": 0, "x": 100, "y": 400}, {"at": 1, "x": 140, "y": 400}]'
+expect_report "$drifting"', "preroll": 0.001' '{'"$slow_ship"'}' <<'END'
+23 frames at 24 fps, 0.96 s
+
+shape  starts  first  forming  hold  release  frames  best  needed  outcome
+ship   0.00 s      0       11     6        6      23    0%     75%  never formed
+
+Never formed: ship
+END
+
+expect_refused "$still"', "preroll": 2' \
+  '{"name": "ship", "outline": "M560 40h40v40h-40z", "allowance": 6, "hold": 0.25, "release": 0.25,
+    "at": 3}' "ship can't be ready before frame 96"
+
+expect_refused "$still"', "preroll": 0.25, "length": 0.25' '{'"$slow_ship"'}' \
+  'the clip needs at least 12 frames'
+
+expect_refused "$still"', "preroll": -1' '{'"$slow_ship"'}' \
+  '"preroll": must be from 0 seconds to a day'

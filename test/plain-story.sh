@@ -14,3 +14,8 @@ END
 
 "$PROGRAM" story.json clip
 test "$(cat clip/*.ppm clip/likeness.csv clip/report.txt | cksum)" = '640140944 5423602'
+
+# So does one whose pre-roll is 0.
+sed 's/"seed": 3,/& "preroll": 0,/' story.json > zero.json
+"$PROGRAM" zero.json zero
+diff -r clip zero
