@@ -23,6 +23,11 @@ pub fn shoot(tale: Story, folder: io.Folder) -> Timeline uses files {
     }
   }
 
+  // However long the pre-roll is, no shape is left out of the clip or seen for less than its hold.
+  claim if succeeds {
+    every each in result.takes { each.saved(:holding).size >= each.cue.hold }
+  }
+
   // Whatever the smoke does, each shape is held from its moment, and the clip has its length. No
   // release gives way to anything else.
   claim every Stage.advance(_, shot) returned _ {
@@ -92,6 +97,17 @@ pub fn shoot(tale: Story, folder: io.Folder) -> Timeline uses files {
   while clip.next_shot() is some(shot) {
     invariant identical(room.tale, tale) and clip.asked_length == tale.length
     invariant clip.preroll == tale.preroll and clip.length() == output.save_frame.calls.size
+    invariant Stage.advance.calls.size == tale.preroll + clip.next_frame
+    invariant Timeline.record.calls.size == Stage.advance.calls.size
+    invariant clip.likenesses().size == Stage.advance.calls.size
+    invariant every Stage.advance(_, made) returned measured {
+      clip.likenesses().get(tale.preroll + made.number) == measured
+    }
+
+    invariant every Stage.advance(seen, made) returned measured {
+      seen.fills_each_part(made.shape, measured)
+    }
+
     invariant if clip.next_shot() is some(next) { next.starts_afresh() or room.aim == next.shape }
     invariant clip.takes.size == tale.cues.size
       and every i, each in clip.takes { each.cue == tale.cues[i] }

@@ -5,6 +5,7 @@ import ./schedule
 
 pub type Percent = Int where 0 <= it <= 100
 pub type FrameCount = Int where 1 <= it <= 1 << 56  // as far as a Size goes
+pub type FrameNumber = Int where -(1 << 56) <= it <= 1 << 56
 
 // What the animator asked of one shape. Its times are in frames.
 pub data Cue {
@@ -26,7 +27,8 @@ pub type Ending = as_asked | cut_at(Size) | exactly_at(Size)
 pub type Take {
   pub readonly cue: Cue,
   pub readonly ending: Ending,
-  pub readonly first: Int,  // its first frame, or until its turn comes, the latest that could be
+  // its first frame, or until its turn comes, the latest that could be
+  pub readonly first: FrameNumber,
   pub readonly waiting: List<Percent> = [],
   pub readonly forming: List<Percent> = [],
   pub readonly holding: List<Percent> = [],
@@ -71,6 +73,8 @@ fn from_frame_zero(likenesses: [Percent], first: Int) -> [Percent] {
 }
 
 pub fn Take.saved_count(self) -> Int {
+  claim result == max(@first + @frame_count(), 0) - max(@first, 0)
+
   @saved(:waiting).size + @saved(:forming).size + @saved(:holding).size + @saved(:releasing).size
 }
 
@@ -137,12 +141,16 @@ fn Take.record(edit self, likeness: Percent) {
 }
 
 // Whether a shape that's over had its whole hold, in a clip of this length. With a moment, its
-// forming began one allowance before it, and its hold ended one hold after it.
+// forming began one allowance before it, and its hold ended one hold after it. Without one, it was
+// held for just that many of the frames from 0 on.
 pub spec fn Take.kept_its_times(self, length: Int) -> Bool {
-  moment = @cue.moment else return @waiting.is_empty() and @holding.size == @cue.hold
   began = @first + @waiting.size
+  held_from = began + @forming.size
+  moment = @cue.moment
+    else return @waiting.is_empty() and held_from + @holding.size == max(held_from, 0) + @cue.hold
+
   began == moment - @cue.allowance
-    and began + @forming.size + @holding.size == moment + @cue.hold
+    and held_from + @holding.size == moment + @cue.hold
     and @holding.size >= @cue.hold
     and moment + @cue.hold <= length
 }
@@ -167,7 +175,7 @@ pub fn Take.outcome(self) -> Outcome {
 
 // A frame that's to be made. `number` is its place in the clip, `shape` is the place of its cue,
 // and `frames_in` is its place in its phase. All count from 0.
-pub data Shot { number: Int, shape: Size, phase: Phase, frames_in: Size }
+pub data Shot { number: FrameNumber, shape: Size, phase: Phase, frames_in: Size }
 
 // Returns true for a shape's first frame, and for the first of its forming if it waited.
 pub fn Shot.starts_afresh(self) -> Bool { @phase is :waiting | :forming and @frames_in == 0 }
@@ -182,13 +190,15 @@ pub spec fn Shot.suits(self, shape: Int, cue: Cue) -> Bool {
 
 pub type Timeline {
   pub readonly takes: List<Take>,
-  pub readonly next_frame: Int,
+  pub readonly next_frame: FrameNumber,
   pub readonly preroll: ProofOnly<Size>,
   pub readonly asked_length: ProofOnly<Size?>,
   current: Size = 0,
 }
   // Every frame so far belongs to a shape.
   claim @preroll + @next_frame == @takes.sum(each => each.frame_count())
+  // The shapes' counts of saved frames add up to the clip's length.
+  claim @length() == @takes.sum(each => each.saved_count())
   // The shapes before the current one are over, and those after it haven't had a frame.
   claim @current <= @takes.size
   claim every i, each in @takes { (each.next_phase() is none) == (i < @current) }
@@ -328,6 +338,11 @@ pub fn Timeline.record(edit self, likeness: Percent) {
       and every i, each in @takes {
         i == shot.shape or each == Take { ..(old @takes)[i], first: each.first }
       }
+  }
+
+  // The shape only changes with a fresh start.
+  claim if (old self).next_shot() is some(shot) and @next_shot() is some(next) {
+    next.starts_afresh() or next.shape == shot.shape
   }
 
   // Only a frame of a shape's own forming or hold can pass it.
