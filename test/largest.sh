@@ -25,3 +25,8 @@ cat > moving.json <<'END'
 END
 
 "$PROGRAM" moving.json clip | grep -qx '3 frames at 1000 fps, 0.00 s'
+
+# The same grid, with a pre-roll that takes the only frame of forming.
+sed 's/"fps": 1000,/& "preroll": 0.001,/' story.json > preroll.json
+"$PROGRAM" preroll.json clip | grep -q '^1 frame'
+test "$(ls clip/*.ppm)" = clip/frame-00000.ppm
