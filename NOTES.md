@@ -25,7 +25,7 @@ Should a pre-roll be able to use up a shape's hold? The ticket says that the sto
 - Whether a story fits is judged with every shape using its whole allowance. A late shape is reported before a short clip.
 - An `at` of 0 only fits the first shape, and only if the pre-roll covers its whole allowance.
 - Only the first shape is ever in the pre-roll, since its whole `hold` comes after frame 0. So a pre-roll that's longer than that shape's allowance makes no more room for later shapes, or for a shorter `length`.
-- A clip with a pre-roll has the same frames as the end of one that starts that much sooner, if the first hold doesn't begin before frame 0.
+- A clip with a pre-roll has the same frames as the end of one that starts that much sooner. A first hold that's lengthened to reach into the clip looks as if I'd asked for that many frames.
 - A shape's `best` may be from a frame of the pre-roll, and so be higher than any in likeness.csv.
 - A wait has no steering from its first frame, even if the release before it was too short to let go gently.
 - A story has one pipe, for all its shapes. While it rests, it acts just like a source that's one place.

@@ -39,6 +39,7 @@ Places are in pixels from the picture's top left corner, and times are in second
 | `source` | required | Where the smoke comes from, inside the picture. It's one place, or a list of places with their times |
 | `shapes` | required | The shapes, in order |
 | `length` | none | The clip's length. Without it, the clip ends when the last release does |
+| `preroll` | 0 | How long the story plays before the clip starts. Use it to open with the pipe already going, or to have the first shape sooner than its allowance |
 | `width`, `height` | 640, 480 | The picture's size, up to 8192 |
 | `fps` | 24 | Frames a second, a whole number up to 1000 |
 | `grid` | 160 | Cells along the longer side, from 16 to 1024. Try 64 for a quick draft. Twice the cells take four times as long |
@@ -95,6 +96,13 @@ At their moments, frames 168 and 384, the ship's likeness is 81% and the whale's
 
 **A moving pipe** goes straight from each place to the next, at a steady speed. It rests at the first until that one's time, and at the last afterward. The times have to increase, aren't rounded, and may be past the clip's end. Frame n shows the ember where the pipe is at n / `fps` seconds, and its new smoke is puffed along the pipe's way since the frame before. Earlier smoke and the shapes don't move with it.
 
+**A pre-roll** starts the story that long before frame 0, and those frames aren't saved. With `"preroll": 2`, the voyage is the same clip less its first 48 frames. The first shape begins in the pre-roll, by forming or by waiting for its moment, and forming there uses up allowance. So a ship with an `allowance` of 6 fits `"at": 3` if the `preroll` is 3. To open on smoke that isn't steered yet, give the first shape an `at` of at least its allowance.
+
+- Moments, `length`, the pipe's times and the frames in refusals all count from frame 0. Until then, the pipe rests at its first place.
+- likeness.csv and the report's times and counts have only the saved frames. `best` and `outcome` take in the pre-roll too.
+- A pre-roll never uses up a hold. If the first shape has no `at` and its forming ends before frame 0, the clip opens on it, and it stays for its whole `hold` from there.
+- The pre-roll has to be simulated, so it takes nearly as long to make as that much clip. Ten seconds is enough for a pipe that's been going all evening.
+
 ## The likeness
 
 A frame's likeness is the lower of two figures, rounded down to a whole percent:
@@ -115,16 +123,17 @@ The grid sets two limits. With the default size and grid, a cell is 4 pixels wid
 
 Each of these is proved for every story, and is followed by where its proof stops.
 
-- **Your times.** Each shape in the file keeps its place, name, threshold and outline. Each of its times, and the clip's `length`, is rounded to the nearest frame, and one that isn't zero gets at least one. The pipe has just the file's places and times. Reading the JSON and the path data is only tested.
+- **Your times.** Each shape in the file keeps its place, name, threshold and outline. Each of its times, and the story's `length` and `preroll`, is rounded to the nearest frame, and one that isn't zero gets at least one. The pipe has just the file's places and times. Reading the JSON and the path data is only tested.
 - **The order.** Frames go to the shapes in order, and a finished clip has every shape, each with its whole hold. In each frame, the steering has that shape's outline. That the smoke then forms it is only tested.
-- **The length.** The shapes' frame counts add up to the clip's length, which is exactly the story's `length` if it has one. That many frames are saved, numbered from 0 with no gap. Naming their files is only tested.
+- **The length.** The shapes' counts of saved frames add up to the clip's length, which is exactly the story's `length` if it has one. That many frames are saved, numbered from 0 with no gap. Naming their files is only tested.
+- **The pre-roll.** Just that many frames are played before frame 0, and none of them is saved. Moments and `length` count from frame 0. However long the pre-roll is, every shape has at least its `hold` of saved frames. That the pipe rests until frame 0, and that the table and likeness.csv leave the pre-roll out, are only tested.
 - **Moments.** Whatever the smoke does, a shape that has a moment begins to form one allowance before it, is held in every frame from the moment for its whole `hold`, and no longer. A shape without one never waits.
 - **What gives way.** Every release runs just as asked, except one before a moment, and the last in a story with a `length`. That one before a moment is cut no more than it has to be, and is never stretched, is only tested.
-- **What doesn't fit.** The check finds a misfit just when a story wouldn't fit with every shape using its whole allowance. It finds the first, with the least number that would do. The message is only tested.
+- **What doesn't fit.** The check finds a misfit just when a story wouldn't fit with every shape using its whole allowance, and no hold counting before frame 0. It finds the first, with the least number that would do. The message is only tested.
 - **A wait** can't pass a shape or count toward its `best`, and the steering's strength is zero throughout. That the smoke is then left alone is only tested.
 - **When a hold begins.** It begins only after a frame that passed the threshold, or when the allowance has run out. Forming never goes on past either.
 - **A hold is steered at full strength,** however soon it begins. That the smoke then stays in the shape is only tested.
-- **Each likeness is its own frame's.** It's recorded just as it was measured, from the smoke that the frame is painted from, against that shape's outline. Measuring the overlap, filling an outline and painting are only tested. One test judges a clip's saved pixels, and finds each logged likeness within 4 points.
+- **Each likeness is its own frame's.** It's recorded just as it was measured, from the smoke that the frame is painted from if it's saved, against that shape's outline. Measuring the overlap, filling an outline and painting are only tested. One test judges a clip's saved pixels, and finds each logged likeness within 4 points.
 - **No part is left out.** A shape is only formed, or formed late, if in one frame of its forming or its hold every part of nine cells or more was as full as its threshold. The likeness is just the lowest of the overlap and those parts' fullness. Finding the parts and their areas, and measuring how full each is, are only tested.
 - **The shapes that never formed.** The report ends with a line for each shape that passed in neither its forming nor its hold, or says that every shape formed if there's none. The table above those lines, and the text of likeness.csv, are only tested.
 - **The report is the clip's.** Saving the report and the log begins only after the last frame, and they're made from that clip. If a run makes a clip and exits with 0, it has printed that same report. What's then on the disk is only tested.
@@ -137,7 +146,8 @@ Also only tested:
 - That smoke reaches a small, far part and stays there, and that all three examples form every shape.
 - That the ember is where the pipe is, that a moving pipe's trail has no gaps, and that a resting pipe acts like a source that's one place.
 - That a longer hold, or a cut or stretched release, has the same frames as one that was asked for.
-- That a story with no `at`, `length` or list of places makes the same files as it did before there were any.
+- That a clip with a pre-roll has the same frames as the end of one that starts that much sooner.
+- That a story with no `at`, `length`, `preroll` or list of places makes the same files as it did before there were any, and that a `preroll` of 0 changes nothing.
 - That shapes with one part make the same frames and likenesses as they did before parts counted.
 - That the same story makes the same bytes, on different numbers of cores.
 - That an earlier clip is removed and other files aren't, and that two runs never mix their frames, even if the folder is moved.
