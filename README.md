@@ -121,25 +121,33 @@ The grid sets two limits. With the default size and grid, a cell is 4 pixels wid
 
 ## What's proved, and what's tested
 
-Each of these is proved for every story, and is followed by where its proof stops.
+These rules are proved for every story. They're about timing, steering and reporting. **None of them says that the smoke looks like your shape.** A shape is "held" while the smoke is steered toward it, and its likeness can fall in that time, even after it has formed. likeness.csv shows how each frame did.
 
-- **Your times.** Each shape in the file keeps its place, name, threshold and outline. Each of its times, and the story's `length` and `preroll`, is rounded to the nearest frame, and one that isn't zero gets at least one. The pipe has just the file's places and times. Reading the JSON and the path data is only tested.
-- **The order.** Frames go to the shapes in order, and a finished clip has every shape, each with its whole hold. In each frame, the steering has that shape's outline. That the smoke then forms it is only tested.
-- **The length.** The shapes' counts of saved frames add up to the clip's length, which is exactly the story's `length` if it has one. That many frames are saved, numbered from 0 with no gap. Naming their files is only tested.
-- **The pre-roll.** Just that many frames are played before frame 0, and none of them is saved. Moments and `length` count from frame 0. However long the pre-roll is, every shape has at least its `hold` of saved frames. That the pipe rests until frame 0, and that the table and likeness.csv leave the pre-roll out, are only tested.
-- **Moments.** Whatever the smoke does, a shape that has a moment begins to form one allowance before it, is held in every frame from the moment for its whole `hold`, and no longer. A shape without one never waits.
-- **What gives way.** Every release runs just as asked, except one before a moment, and the last in a story with a `length`. That one before a moment is cut no more than it has to be, and is never stretched, is only tested.
-- **What doesn't fit.** The check finds a misfit just when a story wouldn't fit with every shape using its whole allowance, and no hold counting before frame 0. It finds the first, with the least number that would do. The message is only tested.
-- **A wait** can't pass a shape or count toward its `best`, and the steering's strength is zero throughout. That the smoke is then left alone is only tested.
-- **When a hold begins.** It begins only after a frame that passed the threshold, or when the allowance has run out. Forming never goes on past either.
-- **A hold is steered at full strength,** however soon it begins. That the smoke then stays in the shape is only tested.
-- **Each likeness is its own frame's.** It's recorded just as it was measured, from the smoke that the frame is painted from if it's saved, against that shape's outline. Measuring the overlap, filling an outline and painting are only tested. One test judges a clip's saved pixels, and finds each logged likeness within 4 points.
-- **No part is left out.** A shape is only formed, or formed late, if in one frame of its forming or its hold every part of nine cells or more was as full as its threshold. The likeness is just the lowest of the overlap and those parts' fullness. Finding the parts and their areas, and measuring how full each is, are only tested.
-- **The shapes that never formed.** The report ends with a line for each shape that passed in neither its forming nor its hold, or says that every shape formed if there's none. The table above those lines, and the text of likeness.csv, are only tested.
-- **The report is the clip's.** Saving the report and the log begins only after the last frame, and they're made from that clip. If a run makes a clip and exits with 0, it has printed that same report. What's then on the disk is only tested.
-- **Puffs come from the pipe.** Each is centered where the pipe is at some time from the frame before to its own. Its radius is never above 4% of the picture's longer side, or one cell if that's more. It changes no cell beyond the square around it. Working out the pipe's place at a time, in the picture and on the grid, is only tested, and so is that nothing else makes smoke, moves it by a leap or paints it in the picture.
+- **Your story.** Each shape keeps its turn, name, threshold and outline, and the pipe keeps its places and times. All times but the pipe's are rounded to the nearest frame, and one that isn't zero gets at least a frame.
+- **The order.** The shapes come in order, and none is skipped. Each frame is steered toward its own shape's outline, if it's steered at all.
+- **The length.** The shapes' counts of saved frames add up to the clip's length, which is exactly the story's `length` if it has one. That many frames are saved, numbered from 0 with no gap.
+- **The pre-roll.** All of its frames are played before frame 0, and none is saved. Moments and `length` count from frame 0. That the pipe rests until then is only tested.
+- **When a hold begins.** It begins as soon as a frame of the forming passes the threshold or the allowance runs out, and never sooner.
+- **A hold** is steered at full strength throughout. Every shape is held for at least its `hold` of saved frames, however long the pre-roll is.
+- **Moments.** A shape with `at` begins to form one allowance before its moment. It's held at its moment, and for exactly its `hold` from there.
+- **A wait** has the steering's strength at zero, and can't pass a shape or count toward its `best`. Only a shape with `at` waits.
+- **Releases.** Each runs just as asked, except one before a shape with `at`, and the last in a story with a `length`. It's only tested that one before an `at` is never stretched, or cut more than it has to be.
+- **What doesn't fit.** The check passes a story if, and only if, its moments and `length` can be kept when every shape uses its whole allowance and has its whole `hold` in the clip. Otherwise it finds the first misfit, and the least frame number that would do.
+- **Each likeness is its own frame's.** It's measured from the smoke that the frame is painted from, against that frame's shape. It's the lower of the overlap and the fullness of the emptiest part, leaving out specks.
+- **"Formed" takes every part but the specks.** A shape is only formed, or formed late, if every part of nine cells or more was as full as the threshold in one frame of its forming or its hold. That frame may be in the pre-roll, so it's possible that no saved frame passes. Pieces that are joined, however thinly, are one part, so one of them can still be empty.
+- **The shapes that never formed.** The report ends with a line for each shape that passed in neither its forming nor its hold, or says that every shape formed if there's none.
+- **The report is the clip's.** The report and likeness.csv are made from that clip, and saved only after its last frame. If a run makes a clip and exits with 0, it has printed that same report.
+- **Puffs come from the pipe.** Each is centered where the pipe is at some time since the frame before. Its radius is at most 4% of the picture's longer side, or one cell if that's more, and it changes nothing beyond the square around it. It's only tested that nothing else makes smoke, moves it by a leap or paints it in the picture.
 
-The compiler checks that a clip depends on nothing but its story: no clock, random number, setting or other file.
+The compiler also checks that a clip depends on nothing but its story: no clock, random number, environment variable or other file.
+
+Those rules rely on these jobs, which are only tested:
+- Reading the JSON and the path data, accepting every good story, and wording a refusal.
+- Filling an outline, finding its parts and their areas, and measuring the overlap and each part's fullness.
+- Working out where the pipe is at a given time.
+- Moving the smoke as the steering asks, and painting it. One test judges a small clip's saved pixels, and finds each logged likeness within 4 points.
+- Writing likeness.csv, and all of the report above its last lines. That includes leaving the pre-roll out of them.
+- Naming the files, and what ends up on the disk.
 
 Also only tested:
 - That smoke rises and curls away, that its density stays finite, and that the pipe puffs more when a shape needs it.
