@@ -34,3 +34,27 @@ README.md or NOTES.md allows each of these, so none is counted as a bug. The lik
    Of 155 random shapes that formed with a threshold of 60%, ten were below it at their moment, and the worst was at 36%. Only likeness.csv shows this.
 
 4. **Should a run warn before it removes files that aren't a clip's?** A report.txt of my own was replaced, and a frame-00900.ppm of my own was removed, without a word. NOTES.md has this as an agreed rule, but it's the one way that I found to lose work.
+
+## 2027-01-09, of fc361b7 (the same code, where the last review didn't look)
+
+**No bug found.**
+
+### What I tried
+- **A day.** A `preroll` of 86,400 at a grid of 16 took 24 minutes on one core. The shape then formed as it does after a pre-roll of 300.
+- **The frames, by eye.** About 30 shapes: a face, a spiral, cut-out letters, a border, the whole picture, specks, a banner, a portrait, and a shape below the pipe. Also E then F, a disc then a face, and large then small, with no release between.
+- **One story, played many ways.** The voyage at grids of 16 to 248, at 60 to 240 fps, and with the pipe at the top or inside the ship. The ship at grids of 500 and 1016. HELLO with four more seeds. All formed, but for the ship at a grid of 16. README.md's figures for allowances of 4 and 4.5 are right.
+- **A pre-roll with a moving pipe.** 276 random stories, with moments, lengths, slivers of shapes and pictures down to a pixel wide. None panicked, and each had the same frames and likenesses as the end of one that starts that much sooner. Another 224 were refused for an outline that encloses too little, and I didn't check those.
+- **Input.** Names in Persian, Hebrew, Chinese and emoji, NaN, tiny and huge numbers, arcs that are nearly flat or nearly closed, and a story from a pipe or through a link.
+- **The folder.** Forty runs while another wrote to a folder inside it, 1,500 nested folders, a folder with a frame's name, a limit on file size, a full standard output, and paths with links and `..`.
+
+### For the owner to decide
+README.md or NOTES.md allows both, so neither is counted as a bug. The last review's four questions are still open.
+
+1. **Should a speck be able to gather a blob of smoke?** Add one stray pixel above the pipe, `M110 400h1v1h-1z`, to the outline of the voyage's ship. The plume turns into a solid blob about 70 pixels wide, which is still there after a hold of 15 seconds. The report says formed, at 80% in place of 81%, so only the frames show it. Stars that are 12 pixels wide also swell to several times their size if they're near the pipe. NOTES.md says that spare smoke doesn't fade quickly around a speck, but README.md only warns that a speck may get no smoke.
+
+2. **Should a small shape that's plain to see be "never formed"?** This ends with a crisp, full square and a faint thread of smoke from the pipe:
+
+       {"source": {"x": 110, "y": 440},
+        "shapes": [{"name": "a", "outline": "M560 40h40v40h-40z", "allowance": 25}]}
+
+   The report says 64% and `Never formed: a`. An allowance of 60 gives 64% too, and a grid of 320 gives 65%. A 50-pixel square near there fails as well, and a 60-pixel one passes. README.md says that the plume counts against a shape, but not that a small, far one may be unable to reach the default threshold. So the whole allowance is spent, where a `threshold` of 55 passes in under 10 seconds.
