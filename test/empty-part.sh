@@ -73,3 +73,23 @@ with a dot  0.29 s      7        6     6        6      18    0%      1%  never f
 
 Never formed: with a dot
 END
+
+square='M60 340h80v80h-80z'
+string='M130 384h440v4h-440z'
+expect_report "$(shape 'on a string' "$square $string M560 340h40v80h-40z" 0)" <<'END'
+12 frames at 24 fps, 0.50 s
+
+shape        starts  first  forming  hold  release  frames  best  needed  outcome
+on a string  0.00 s      0        6     6        0      12    0%      1%  never formed
+
+Never formed: on a string
+END
+
+expect_report "$(shape 'with a tail' "$square $string" 0)" <<'END'
+8 frames at 24 fps, 0.33 s
+
+shape        starts  first  forming  hold  release  frames  best  needed  outcome
+with a tail  0.00 s      0        2     6        0       8   26%      1%  formed
+
+Every shape formed.
+END

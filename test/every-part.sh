@@ -1,5 +1,5 @@
 #!/bin/sh
-# Makes three drawings that each have a small part far from the rest, at their real size. Each has
+# Makes four drawings that each have a small part far from the rest, at their real size. Each has
 # to form in time, and show that part in every frame of its hold.
 set -eu
 
@@ -31,3 +31,7 @@ gull='M40 70q35 -35 60 0q25 -35 60 0q-35 -12 -60 22q-25 -34 -60 -22z'
 expect_shown 110 440 "$ship $gull" 100 78
 
 expect_shown 170 450 'M60 120h220v220h-220z M560 40h60v60h-60z' 590 70
+
+house='M60 440V300L170 200L280 300V440z'
+kite='M540 40L580 90L540 150L500 90z'
+expect_shown 110 440 "$house $kite M170 208L540 138v4L170 212z" 540 90
