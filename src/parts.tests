@@ -1,3 +1,5 @@
+import vectors { Vec2, vec2 }
+
 // One cell is one pixel here.
 fn grid() -> Layout { Layout.new(40, 40, 40) }
 
@@ -68,4 +70,136 @@ test "each filled cell is in just one part" (loops: List<[(i8, i8); 3]>) {
   for part in found {
     expect part.area == part.cells.sum(cell => shape.cells[cell])
   }
+}
+
+// Lengths in hundredths of a cell.
+type Thin = Int where 1 <= it <= 199
+type Thick = Int where 300 <= it <= 600
+type Tiny = Int where 0 <= it <= 260
+type Apart = Int where 300 <= it <= 1200
+type Spacing = Int where 30 <= it <= 300
+type Shift = Int where 0 <= it < 100
+
+// Where a drawing lies on the grid. Its origin is near the picture's middle.
+data Pose { degrees: u8, right: Shift, down: Shift }
+
+fn hundredths(count: Int) -> F64 { F64(count) / 100.0 }
+
+fn Pose.place(self, x: F64, y: F64) -> Vec2<F64> {
+  angle = F64(@degrees).to_radians()
+  origin = vec2(20.0 + hundredths(@right), 20.0 + hundredths(@down))
+  origin + vec2(x, y).rotate(vec2(angle.cos(), angle.sin()))
+}
+
+fn Pose.polygon(self, corners: [(F64, F64)]) -> Text {
+  "M" + corners.map(((x, y)) => "{@place(x, y).x} {@place(x, y).y}").join(" ") + "z"
+}
+
+fn Pose.box(self, left: F64, top: F64, width: F64, height: F64) -> Text {
+  (right, bottom) = (left + width, top + height)
+  @polygon([(left, top), (right, top), (right, bottom), (left, bottom)])
+}
+
+// A piece of about ten cells, whose left end is at the origin.
+type Small = square | diamond | triangle | disc
+
+fn Pose.small(self, kind: Small) -> Text {
+  match kind {
+    :square => @box(0.0, -1.6, 3.2, 3.2)
+    :diamond => @polygon([(0.0, 0.0), (2.3, -2.3), (4.6, 0.0), (2.3, 2.3)])
+    :triangle => @polygon([(0.0, -2.2), (5.0, 0.0), (0.0, 2.2)])
+    :disc => @polygon(List.filled_by(20, i => {
+      angle = F64(18 * i).to_radians()
+      (1.85 + 1.85 * angle.cos(), 1.85 * angle.sin())
+    }))
+  }
+}
+
+test "a small piece on a thin stroke is a part of its own" (
+  pose: Pose,
+  kind: Small,
+  width: Thin,
+  apart: Apart,
+) {
+  (thin, gap) = (hundredths(width), hundredths(apart))
+  path = pose.box(-gap - 5.0, -4.0, 5.0, 8.0)
+    + pose.box(-gap - 1.0, -thin / 2.0, gap + 2.0, thin)
+    + pose.small(kind)
+  expect areas(path).size == 2 and large_part_count(path) == 2
+}
+
+test "pieces are separate parts, however many thin strokes tie them" (
+  pose: Pose,
+  apart: Apart,
+  strokes: List<(Thin, Spacing)>,
+) {
+  gap = hundredths(apart)
+  var path = pose.box(-gap - 3.0, -9.0, 3.0, 18.0) + pose.box(0.0, -9.0, 3.0, 18.0), top = -9.0
+  for (width, spacing) in strokes {
+    if top < 7.0 {
+      path.add(pose.box(-gap - 1.0, top, gap + 2.0, hundredths(width)))
+    }
+
+    top += hundredths(width + spacing)
+  }
+
+  expect areas(path).size == 2 and large_part_count(path) == 2
+}
+
+test "each bit of a thin stroke goes with the nearest piece" (
+  pose: Pose,
+  sides: [Thick; 4],
+  widths: [Thin; 4],
+) {
+  // Four squares are tied in a ring.
+  middles = [(-9.0, -9.0), (9.0, -9.0), (9.0, 9.0), (-9.0, 9.0)]
+  squares = List.filled_by(4, i => {
+    (side, (x, y)) = (hundredths(sides[i]) + 0.25, middles[i])
+    pose.box(x - side / 2.0, y - side / 2.0, side, side)
+  })
+
+  thin = widths.map(width => hundredths(width))
+  ring = pose.box(-9.0, -9.0, 18.0, thin[0])
+    + pose.box(9.0 - thin[1], -9.0, thin[1], 18.0)
+    + pose.box(-9.0, 9.0 - thin[2], 18.0, thin[2])
+    + pose.box(-9.0, -9.0, thin[3], 18.0)
+  found = find(grid(), outline.parse(squares.join("") + ring))
+  expect found.size == 4
+
+  alone = squares.map(square => find(grid(), outline.parse(square))[0].cells)
+  for own in alone {
+    part = found.first_where(each => each.cells.has(own[0])) else panic("each cell is in a part")
+    for cell in part.cells {
+      // Where a piece ends and its stroke begins is only known to a cell or so.
+      expect alone.all(other => distance(cell, own) <= distance(cell, other) + 1.5)
+    }
+  }
+}
+
+fn distance(cell: Int, others: [Size]) -> F64 {
+  columns = grid().columns
+  lengths = others.map(other => {
+    F64(other % columns - cell % columns).hypot(F64(other / columns - cell / columns))
+  })
+
+  lengths.min() else panic("there are cells")
+}
+
+test "a stroke that's three cells wide joins two pieces" (pose: Pose, width: Thick, apart: Apart) {
+  (thick, gap) = (hundredths(width), hundredths(apart))
+  pieces = pose.box(-gap - 4.0, -4.0, 4.0, 8.0) + pose.box(0.0, -4.0, 4.0, 8.0)
+  expect areas(pieces + pose.box(-gap, -thick / 2.0, gap, thick)).size == 1
+}
+
+test "a thin stroke that leads to a speck, or to nothing, makes no new part" (
+  pose: Pose,
+  width: Thin,
+  apart: Apart,
+  speck: Tiny,
+) {
+  (thin, gap, side) = (hundredths(width), hundredths(apart), hundredths(speck))
+  path = pose.box(-gap - 5.0, -4.0, 5.0, 8.0)
+    + pose.box(-gap - 1.0, -thin / 2.0, gap + 1.0, thin)
+    + pose.box(0.0, -side / 2.0, side, side)
+  expect areas(path).size == 1
 }
