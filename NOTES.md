@@ -11,7 +11,7 @@ Should a pre-roll be able to use up a shape's hold? The ticket says that the sto
 5. The report names every shape that never formed, and accuses no other.
 6. Smoke comes only from where the pipe is at the time. It's carried to each part of a shape, and never painted there.
 7. The same story always makes the same clip.
-8. A shape is only called formed, or formed late, if in one frame of its forming or its hold every part that's large enough was as full as its threshold.
+8. A shape is only called formed, or formed late, if in one frame of its forming or its hold every part that's large enough was as full as its threshold, however many thin strokes tie those parts together.
 9. A story whose shapes each have one part keeps the frames and likeness.csv that it had before parts counted.
 10. Whatever the seed or grid, a shape is held from its moment for its whole `hold`, and a clip with a `length` has exactly that many frames.
 11. A story with no `at`, `length`, `preroll` or list of places makes the same files as it did before there were any.
@@ -40,7 +40,11 @@ Should a pre-roll be able to use up a shape's hold? The ticket says that the sto
 - A shape's `best` likeness leaves out its wait and its release.
 - An allowance below about 6 seconds makes the steering tighten sooner, so it changes how the smoke moves as well as when it's cut off.
 - Only what's inside the picture counts, of both an outline and the smoke. An outline that covers nothing there, or too little for the grid to see, is refused.
-- A stroke joins two pieces into one part however thin it is, but a line that encloses nothing doesn't.
+- The nearest piece to a bit of thin stroke is found in a straight line, among the pieces that are tied together. A part's fullness takes in those bits, so a tiny piece with a long string counts for less than its string.
+- A piece has to be a little more than two cells across somewhere. A drawing that's all thin strokes is no piece, however large it is.
+- A long, narrow neck is a thin stroke too, as where a sharp tip touches another piece. A thin stroke that stops just short of a piece doesn't join it.
+- Thin strokes that overlap, or cross at a shallow angle or in a nearly solid mesh, are as thick as the spot that they make.
+- A line that encloses nothing joins nothing.
 - A part's area is measured at 16 points in each cell. So one that's very near nine cells, or is thinner than a quarter of a cell, may fall on either side of that limit.
 - In a shape with several parts, one that lacks smoke draws it from the others, even during the hold, and spare smoke around a full one fades quickly. Specks get neither.
 - An open path is closed with a straight line. A number in a path may be up to a billion in size.

@@ -112,12 +112,13 @@ A frame's likeness is the lower of two figures, rounded down to a whole percent:
 
 A part is one connected piece of the filled outline, as seen inside the picture. Loops that touch or overlap make one part. A hole isn't a part, but an island in it is. Pieces that only join outside the picture are separate parts, and what's wholly outside is none.
 
-The grid sets two limits. With the default size and grid, a cell is 4 pixels wide.
+The grid sets some limits. With the default size and grid, a cell is 4 pixels wide.
 
 - Pieces less than three cells apart may count as one part.
+- Pieces of nine cells or more that are joined only by strokes less than two cells wide are separate parts, like a house and a kite on a string. Each bit of such a stroke goes with the nearest piece. A stroke at least three cells wide joins them, and one in between may go either way. A thin stroke that leads to no such piece makes no new part.
 - A part with less area than nine cells counts only toward the overlap. A shape can pass without such a speck, and it may get no smoke. A finer `grid` makes it count.
 
-**A `best` of 0%** may mean that just one part had no smoke, even if the rest looked right, or that the smoke hadn't reached the shape at all. Look at the held frames to see which. Then try a longer `allowance`, since a part across the picture from the rest can take 10 seconds. Or move that part or the source nearer, join the part to the rest, or remove it if it's a stray mark. A lower `threshold` won't help.
+**A `best` of 0%** may mean that just one part had no smoke, even if the rest looked right, or that the smoke hadn't reached the shape at all. Look at the held frames to see which. Then try a longer `allowance`, since a part across the picture from the rest can take 10 seconds. Or move that part or the source nearer, or remove it if it's a stray mark. A lower `threshold` won't help.
 
 ## What's proved, and what's tested
 
@@ -134,7 +135,7 @@ These rules are proved for every story. They're about timing, steering and repor
 - **Releases.** Each runs just as asked, except one before a shape with `at`, and the last in a story with a `length`. It's only tested that one before an `at` is never stretched, or cut more than it has to be.
 - **What doesn't fit.** The check passes a story if, and only if, its moments and `length` can be kept when every shape uses its whole allowance and has its whole `hold` in the clip. Otherwise it finds the first misfit, and the least frame number that would do.
 - **Each likeness is its own frame's.** It's measured from the smoke that the frame is painted from, against that frame's shape. It's the lower of the overlap and the fullness of the emptiest part, leaving out specks.
-- **"Formed" takes every part but the specks.** A shape is only formed, or formed late, if every part of nine cells or more was as full as the threshold in one frame of its forming or its hold. That frame may be in the pre-roll, so it's possible that no saved frame passes. Pieces that are joined, however thinly, are one part, so one of them can still be empty.
+- **"Formed" takes every part but the specks.** A shape is only formed, or formed late, if every part of nine cells or more was as full as the threshold in one frame of its forming or its hold. That frame may be in the pre-roll, so it's possible that no saved frame passes. That thin strokes leave their pieces as separate parts is only tested. Pieces that a wide stroke joins are one part, so one of them can still be empty.
 - **The shapes that never formed.** The report ends with a line for each shape that passed in neither its forming nor its hold, or says that every shape formed if there's none.
 - **The report is the clip's.** The report and likeness.csv are made from that clip, and saved only after its last frame. If a run makes a clip and exits with 0, it has printed that same report.
 - **Puffs come from the pipe.** Each is centered where the pipe is at some time since the frame before. Its radius is at most 4% of the picture's longer side, or one cell if that's more, and it changes nothing beyond the square around it. It's only tested that nothing else makes smoke, moves it by a leap or paints it in the picture.
@@ -151,7 +152,7 @@ Those rules rely on these jobs, which are only tested:
 
 Also only tested:
 - That smoke rises and curls away, that its density stays finite, and that the pipe puffs more when a shape needs it.
-- That smoke reaches a small, far part and stays there, and that all three examples form every shape.
+- That smoke reaches a small, far part and stays there, even on a string, and that all three examples form every shape.
 - That the ember is where the pipe is, that a moving pipe's trail has no gaps, and that a resting pipe acts like a source that's one place.
 - That a longer hold, or a cut or stretched release, has the same frames as one that was asked for.
 - That a clip with a pre-roll has the same frames as the end of one that starts that much sooner.

@@ -29,6 +29,16 @@ pub inline fn Field.nearest(self, x: Int, y: Int) -> F32 {
   @at(x.clamp(0, @width - 1), y.clamp(0, @height - 1))
 }
 
+// The steps from a cell to its eight neighbors, in the list of a field that's this wide.
+pub fn around(width: Size) -> [Int; 8] {
+  [-width - 1, -width, -width + 1, -1, 1, width - 1, width, width + 1]
+}
+
+// `from` and `to` are places in such a list.
+pub fn distance_squared(from: Size, to: Size, width: Size) -> Int {
+  (to % width - from % width).pow(2) + (to / width - from / width).pow(2)
+}
+
 // The four cells around a point, and how far the point is from the top left one.
 pub data Patch {
   top_left: F32,

@@ -14,7 +14,8 @@ const margin = 4
 // The grid's sides are multiples of this, so that they can be halved several times.
 const side_step = 16
 
-const samples_per_side = 4
+// An outline is sampled at this many points each way in a cell.
+pub const samples_per_side = 4
 
 // Edges that are closer than this, in cells, lie on each other but for rounding.
 const least_width = 1.0e-6
@@ -58,19 +59,19 @@ fn crossings(loops: [List<Point>], y: F64) -> List<(F64, Int)> {
   found.sorted_by(((x, _)) => x)
 }
 
-// Returns how much of each cell is inside both the outline and the picture, from 0 to 1. It fills
-// by the nonzero rule, as SVG does, so a loop that runs the other way is a hole.
-pub fn Layout.fill(self, drawn: Outline) -> Field {
+// Returns 1 for each sample that's inside both the outline and the picture, and 0 for the rest. It
+// fills by the nonzero rule, as SVG does, so a loop that runs the other way is a hole.
+pub fn Layout.samples(self, drawn: Outline) -> Field {
   loops = drawn.loops.map(points => points.map(point => @to_grid(point)))
   top_left = @to_grid(vec2(0.0, 0.0))
   low_right = @to_grid(vec2(F64(@width), F64(@height)))
-  var filled = Field.new(@columns, @rows)
-  for line in 0..@rows * samples_per_side {
+  var filled = Field.new(@columns * samples_per_side, @rows * samples_per_side)
+  for line in 0..filled.height {
     y = sample_position(line)
     if not (top_left.y <= y < low_right.y) { continue }
     edges = crossings(loops, y)
     var passed = 0, winding = 0
-    for sample in 0..@columns * samples_per_side {
+    for sample in 0..filled.width {
       x = sample_position(sample)
       while edges.get(passed) is some((edge_x, turn)) and edge_x <= x {
         winding += turn
@@ -78,14 +79,16 @@ pub fn Layout.fill(self, drawn: Outline) -> Field {
       }
 
       if winding != 0 and top_left.x <= x < low_right.x {
-        cell = line / samples_per_side * @columns + sample / samples_per_side
-        filled.cells[cell] += 1.0 / F32(samples_per_side * samples_per_side)
+        filled.cells[line * filled.width + sample] = 1.0
       }
     }
   }
 
   filled
 }
+
+// Returns how much of each cell is inside both the outline and the picture, from 0 to 1.
+pub fn Layout.fill(self, drawn: Outline) -> Field { @samples(drawn).shrunk(samples_per_side) }
 
 // Returns how much of each cell is inside the picture.
 pub fn Layout.in_view(self) -> Field {
@@ -95,33 +98,38 @@ pub fn Layout.in_view(self) -> Field {
   })
 }
 
-// Returns the cells that any of the filled outline is in, inside the picture. Unlike `fill`, it
-// sees a stroke that's thin enough to run between the samples, since that still crosses their rows
-// or their columns.
-pub fn Layout.touched(self, drawn: Outline) -> Set<(Int, Int)> {
+// Returns 1 for each sample that has any of the filled outline in its square, inside the picture.
+// Unlike `samples`, it sees a stroke that's thin enough to run between them, since that still
+// crosses their rows or their columns.
+pub fn Layout.touched(self, drawn: Outline) -> Field {
   loops = drawn.loops.map(points => points.map(point => @to_grid(point)))
   top_left = @to_grid(vec2(0.0, 0.0))
   low_right = @to_grid(vec2(F64(@width), F64(@height)))
-  var cells = touched_along_rows(loops, top_left, low_right, @rows)
-
-  mirrored = loops.map(points => points.map(mirror))
-  for (y, x) in touched_along_rows(mirrored, mirror(top_left), mirror(low_right), @columns) {
-    cells.add((x, y))
+  (width, height) = (@columns * samples_per_side, @rows * samples_per_side)
+  var touched = Field.new(width, height)
+  for (y, first, last) in touched_runs(loops, top_left, low_right, height) {
+    for x in first..=last { touched.cells[y * width + x] = 1.0 }
   }
 
-  cells
+  mirrored = loops.map(points => points.map(mirror))
+  for (x, first, last) in touched_runs(mirrored, mirror(top_left), mirror(low_right), width) {
+    for y in first..=last { touched.cells[y * width + x] = 1.0 }
+  }
+
+  touched
 }
 
 fn mirror(point: Point) -> Point { vec2(point.y, point.x) }
 
-fn touched_along_rows(
+// Returns each run's line of samples, and its first and last sample there.
+fn touched_runs(
   loops: [List<Point>],
   top_left: Point,
   low_right: Point,
-  rows: Span,
-) -> Set<(Int, Int)> {
-  var cells = Set<(Int, Int)>()
-  for line in 0..rows * samples_per_side {
+  lines: Span,
+) -> List<(Int, Int, Int)> {
+  var runs = List<(Int, Int, Int)>()
+  for line in 0..lines {
     y = sample_position(line)
     if not (top_left.y <= y < low_right.y) { continue }
     edges = crossings(loops, y)
@@ -130,13 +138,15 @@ fn touched_along_rows(
       winding += edges[i - 1].1
       (from, to) = (max(edges[i - 1].0, top_left.x), min(edges[i].0, low_right.x))
       if winding == 0 or to - from < least_width { continue }
-      for x in cell_at(from)..=cell_at(to) { cells.add((x, line / samples_per_side)) }
+      runs.push((line, sample_at(from), sample_at(to)))
     }
   }
 
-  cells
+  runs
 }
 
-fn cell_at(position: F64) -> Int { position.round().to_int() else panic("it's in the picture") }
+fn sample_at(position: F64) -> Int {
+  ((position + 0.5) * F64(samples_per_side)).floor().to_int() else panic("it's in the picture")
+}
 
 fn sample_position(index: Int) -> F64 { (F64(index) + 0.5) / F64(samples_per_side) - 0.5 }

@@ -1,35 +1,75 @@
-// Splits a shape into its parts, which are its connected pieces inside the picture.
+// Splits a shape into its parts. A part is what's connected inside the picture, but pieces that are
+// only tied by thin strokes are a part each.
 import graph { UnionFind }
-import ./layout { Layout }
+import ./field { Field, around, distance_squared }
+import ./layout { Layout, samples_per_side }
 import ./outline { Outline }
+import ./pieces
 
 // `cells` are places in the list of the filled shape's cells, and `area` is how much of them it
 // covers.
 pub data Part { cells: List<Size>, area: F32 }
 
-// The grid is too coarse to be sure of filling a part this small, so a shape can pass without it.
-pub fn Part.is_speck(self) -> Bool { @area < 9.0 }
+// A shape can pass without such a part.
+pub fn Part.is_speck(self) -> Bool { @area < pieces.least_area }
 
-// Cells that share a side or a corner are in the same part, so pieces that are less than three
-// cells apart may be too.
 pub fn find(grid: Layout, drawn: Outline) -> List<Part> {
-  touched = grid.touched(drawn)
+  (filled, touched) = (grid.samples(drawn), grid.touched(drawn))
+  shape = filled.shrunk(samples_per_side)
+  owners = pieces.find(filled, touched)
+  groups = connected(shape, touched.shrunk(samples_per_side))
+  groups
+    .flat_map(cells => split(cells, owners, grid.columns))
+    .map(cells => Part { area: cells.sum(cell => shape.cells[cell]), cells })
+}
+
+// Groups the shape's cells. Those that share a side or a corner are together, so pieces that are
+// less than three cells apart may be too.
+fn connected(shape: Field, touched: Field) -> List<List<Size>> {
   var joined = UnionFind.new()
-  for (x, y) in touched {
-    for (next_x, next_y) in [(x + 1, y), (x - 1, y + 1), (x, y + 1), (x + 1, y + 1)] {
-      if touched.has((next_x, next_y)) {
-        _ = joined.union(y * grid.columns + x, next_y * grid.columns + next_x)
-      }
+  for cell, share in touched.cells {
+    if share == 0.0 { continue }
+    for step in around(shape.width) {
+      if touched.cells[cell + step] > 0.0 { _ = joined.union(cell, cell + step) }
     }
   }
 
-  var found = Map<Size, Part>()
-  for cell, share in grid.fill(drawn).cells {
-    if share == 0.0 { continue }
-    edit part = found.get_or_insert(joined.find(cell), Part { cells: [], area: 0.0 })
-    part.cells.push(cell)
-    part.area += share
+  var found = Map<Size, List<Size>>()
+  for cell, share in shape.cells {
+    if share > 0.0 { found.get_or_insert(joined.find(cell), []).push(cell) }
   }
 
   found.values()
+}
+
+// Shares a group's cells out among its pieces. `owners` has the piece that each cell is in, if any.
+fn split(cells: [Size], owners: [Size?], columns: Size) -> List<List<Size>> {
+  owned = cells.filter(cell => owners[cell] is not none)
+  if owned.all(cell => owners[cell] == owners[owned[0]]) { return [cells] }
+
+  var found = Map<Size?, List<Size>>()
+  for cell in cells {
+    found.get_or_insert(owners[nearest(cell, owned, columns)], []).push(cell)
+  }
+
+  found.values()
+}
+
+// Returns the nearest of some cells, which are in order. It tries the rows from its own outward.
+fn nearest(cell: Size, others: [Size], columns: Size) -> Size {
+  var best = others[0], rows_away = 0
+  while rows_away * rows_away < distance_squared(cell, best, columns) {
+    for in_line in [cell - rows_away * columns, cell + rows_away * columns] {
+      next = others.partition_point(other => other < in_line)
+      for other in others[max(next - 1, 0)..min(next + 1, others.size)] {
+        if distance_squared(cell, other, columns) < distance_squared(cell, best, columns) {
+          best = other
+        }
+      }
+    }
+
+    rows_away += 1
+  }
+
+  best
 }

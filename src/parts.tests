@@ -18,6 +18,7 @@ test "loops that touch or overlap are one part" {
   expect areas("M2 2h4v4H2z M6 2v4h4V2z") == [32.0]
   expect areas("M2 2h4v4H2z M6 6h4v4H6z") == [32.0]
   expect areas("M6 2h4v4H6z M2 6h4v4H2z") == [32.0]
+  expect areas("M2 6l4-4 4 4-4 4z M10 6l4-4 4 4-4 4z") == [64.0]
 }
 
 test "a hole isn't a part, but an island in it is" {
@@ -42,11 +43,13 @@ fn two_squares(from: (Place, Place), to: (Place, Place)) -> Text {
   [from, to].map(((x, y)) => "M{F64(x - 20) / 10.0} {F64(y - 20) / 10.0}h4v4h-4z").join(" ")
 }
 
-test "a stroke joins two pieces, however thin it is" (from: (Place, Place), to: (Place, Place)) {
+test "a hairline only joins pieces that are close" (from: (Place, Place), to: (Place, Place)) {
   (x, y) = (F64(to.0 - from.0) / 10.0, F64(to.1 - from.1) / 10.0)
   stroke =
     "M{F64(from.0) / 10.0} {F64(from.1) / 10.0}l{x} {y} {-y / 2000.0} {x / 2000.0} {-x} {-y}z"
-  expect areas(two_squares(from, to) + stroke).size == 1
+  apart = max(x.abs() - 4.0, 0.0).hypot(max(y.abs() - 4.0, 0.0))
+  if apart == 0.0 { expect areas(two_squares(from, to) + stroke).size == 1 }
+  if apart >= 3.0 { expect areas(two_squares(from, to) + stroke).size == 2 }
 }
 
 fn large_part_count(path: Str) -> Int { areas(path).count(area => area >= 9.0) }
@@ -202,4 +205,69 @@ test "a thin stroke that leads to a speck, or to nothing, makes no new part" (
     + pose.box(-gap - 1.0, -thin / 2.0, gap + 1.0, thin)
     + pose.box(0.0, -side / 2.0, side, side)
   expect areas(path).size == 1
+}
+
+test "a piece of just nine cells is a part of its own, and one of less isn't" {
+  tied = "M2 2h8v8H2z M10 {each(4.0, 4.5, 6.0)}h10v{each(0.1, 1.0)}H10z"
+  expect large_part_count(tied + "M20 4h3v3h-3z") == 2
+  expect areas(tied + "M20 4h2.75v2.75H20z").size == 1
+}
+
+test "a net of thin strokes doesn't join the pieces at its ends" {
+  (width, pitch) = (each(0.25, 1.0, 1.75), each(3.75, 4.0, 6.0))
+  var path = "M0 4h4v30H0z M36 4h4v30h-4z"
+  for i in 0..5 {
+    at = 7.0 + F64(i) * pitch
+    path.add("M2 {at}h36v{width}H2z M{at} 4h{width}v30H{at}z")
+  }
+
+  expect areas(path).size == 2
+}
+
+test "a stroke that stops just short of a piece doesn't join it either" {
+  expect large_part_count("M2 2h8v8H2z M10 5h{each(19.0, 19.5)}v1H10z M30 4h4v4h-4z") == 2
+}
+
+type Near = Int where -100 <= it <= 300
+
+test "with no stroke, pieces that touch or are in neighboring cells are one part" (
+  pose: Pose,
+  kind: Small,
+  near: Near,
+) {
+  // The small piece faces a side or a corner of the other. If a sharp tip touches, or two corners
+  // do, the neck that they make may be long enough to be a thin stroke.
+  faces_corner = each(false, true)
+  if near < 75 and (kind == :triangle or kind == :diamond and faces_corner) { return }
+  x = hundredths(near) + match kind {
+    :square => 3.2
+    :diamond => 4.6
+    :triangle => 5.0
+    :disc => 3.7
+  }
+
+  other = if faces_corner {
+    pose.polygon([(x, 0.0), (x + 4.0, -4.0), (x + 8.0, 0.0), (x + 4.0, 4.0)])
+  } else {
+    pose.box(x, -4.0, 5.0, 8.0)
+  }
+
+  drawn = outline.parse(pose.small(kind) + other)
+  expect find(grid(), drawn).map(part => part.cells)
+    == connected(grid().fill(drawn), grid().touched(drawn).shrunk(samples_per_side))
+}
+
+// Two that are wider than this make a thick spot of about nine cells.
+type Crossing = Int where 1 <= it <= 165
+
+test "there's no new part where two thin strokes cross" (pose: Pose, widths: (Crossing, Crossing)) {
+  (first, second) = (hundredths(widths.0), hundredths(widths.1))
+  path = pose.box(-14.0, -4.0, 5.0, 8.0)
+    + pose.box(-10.0, 0.0, 18.0, first)
+    + pose.box(0.0, -7.0, second, 15.0)
+  expect areas(path).size == 1
+}
+
+test "a piece of just nine cells is a part of its own, with a hairline at its corner" {
+  expect large_part_count("M2 2h8v8H2z M9 9h0.1L21.1 21H21z M20 20h3v3h-3z") == 2
 }
