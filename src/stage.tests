@@ -229,8 +229,15 @@ test "a hold keeps its likeness, however soon after the last shape it begins" {
 type BoxSide = Int where 1 <= it <= 9
 data Quarter { width: BoxSide, height: BoxSide, smoke: u8 }
 
+// From the middle of a pixel.
+fn distance_to(box: Quarter, corner: (Int, Int), x: Int, y: Int) -> F64 {
+  (across, down) = (F64(x - corner.0) + 0.5, F64(y - corner.1) + 0.5)
+  (across - across.clamp(0.0, F64(box.width))).hypot(down - down.clamp(0.0, F64(box.height)))
+}
+
 test "the likeness is the lowest of the overlap and each large part's fullness" (
   quarters: [Quarter; 4],
+  haze: u8,
 ) {
   set_time_limit(120s)
   corners = [(0, 0), (12, 0), (0, 12), (12, 12)]
@@ -244,6 +251,7 @@ test "the likeness is the lowest of the overlap and each large part's fullness" 
     stage.smoke.puff(vec2(F32(left + 6), F32(top + 6)), 6.0, F32(quarters[i].smoke) / 64.0)
   }
 
+  stage.smoke.puff(vec2(16.0, 16.0), 24.0, F32(haze) / 640.0)
   measured = stage.play(0, :forming, 1)
 
   // The picture starts at cell (4, 4), and a density of a half is solid.
@@ -254,7 +262,8 @@ test "the likeness is the lowest of the overlap and each large part's fullness" 
       seen = F64(min(2.0 * density.at(x + 4, y + 4), 1.0))
       i = x / 12 + 2 * (y / 12)
       is_inside = x % 12 < quarters[i].width and y % 12 < quarters[i].height
-      if is_inside { inside[i] += seen } else { outside += seen }
+      is_far = [0, 1, 2, 3].all(box => distance_to(quarters[box], corners[box], x, y) > 0.12 * 24.0)
+      if is_inside { inside[i] += seen } else if seen >= 0.3 or not is_far { outside += seen }
     }
   }
 
