@@ -12,11 +12,10 @@ Should a pre-roll be able to use up a shape's hold? The ticket says that the sto
 6. Smoke comes only from where the pipe is at the time. It's carried to each part of a shape, and never painted there.
 7. The same story always makes the same clip.
 8. A shape is only called formed, or formed late, if in one frame of its forming or its hold every part that's large enough was as full as its threshold, however many thin strokes tie those parts together.
-9. A story whose shapes each have one part keeps the frames and likeness.csv that it had before parts counted.
+9. Leaving out faint, far smoke lowers no likeness, and only changes how the smoke moves once a shape passes sooner.
 10. Whatever the seed or grid, a shape is held from its moment for its whole `hold`, and a clip with a `length` has exactly that many frames.
-11. A story with no `at`, `length`, `preroll` or list of places makes the same files as it did before there were any.
-12. No frame of the pre-roll is saved, and moments and `length` count from the first frame that is.
-13. A story with no `preroll`, or with 0, makes the same files as it did before there was one.
+11. No frame of the pre-roll is saved, and moments and `length` count from the first frame that is.
+12. A `preroll` of 0 makes the same files as none.
 
 ## Other rules
 - Without a `length`, the clip's length is found, so a shape that forms early makes it shorter, unless it or a later one has a moment.

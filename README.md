@@ -11,7 +11,7 @@ That turns pipe smoke into a ship and then a whale, in about 16 seconds on four 
 
     shape  starts  first  forming  hold  release  frames  best  needed  outcome
     ship   0.00 s      0      108    36       36     180   81%     75%  formed
-    whale  7.50 s    180       87    36       72     195   83%     75%  formed
+    whale  7.50 s    180       87    36       72     195   84%     75%  formed
 
     Every shape formed.
 
@@ -80,11 +80,11 @@ A shot runs 20 seconds. The storyteller says "ship" at 7 and "whale" at 16, and 
 
     shape   starts  first  wait  forming  hold  release  frames  best  needed  outcome
     ship    0.00 s      0    24      105    75       36     240   83%     75%  formed
-    whale  10.00 s    240     0       78   102       60     240   90%     75%  formed
+    whale  10.00 s    240     0       78   102       60     240   91%     75%  formed
 
     Every shape formed.
 
-At their moments, frames 168 and 384, the ship's likeness is 81% and the whale's is 89%. The `wait` column is there if any shape has `at`. A shape's `starts`, `first` and `frames` take in its wait, and `hold` and `release` are the frames really used.
+At their moments, frames 168 and 384, the ship's likeness is 81% and the whale's is 90%. The `wait` column is there if any shape has `at`. A shape's `starts`, `first` and `frames` take in its wait, and `hold` and `release` are the frames really used.
 
 **A moment.** A shape with `at` begins to form one `allowance` before its moment. Its hold begins as soon as it has formed, and lasts until one `hold` after its moment. The release before it is cut short if it's in the way, even to nothing. If there's time to spare, the shape waits, while the pipe smolders and nothing is steered. likeness.csv has those frames with the phase `wait`, but they can't pass the shape or count toward its `best`.
 
@@ -107,8 +107,10 @@ At their moments, frames 168 and 384, the ship's likeness is 81% and the whale's
 
 A frame's likeness is the lower of two figures, rounded down to a whole percent:
 
-- **The overlap** is the area that's both smoke and shape, as a share of the area that's either. Gaps and stray smoke both lower it, the pipe's own plume included, so it seldom gets past 90%. Strokes should be at least three cells wide.
+- **The overlap** is the area that's both smoke and shape, as a share of the area that's either. Gaps and stray smoke both lower it, so it seldom gets much past 90%. Strokes should be at least three cells wide.
 - **The fullness of the emptiest part** is the share of that part's own area that's smoke.
+
+Smoke that's both faint and far doesn't count against the overlap. A cell's smoke is faint if it's under 30% of what reads as solid. It's far if it's more than 12% of the picture's longer side from the shape, give or take half a cell. The rest of the pipe's plume still counts. So a 40-pixel square across the picture from the pipe forms, but a still smaller shape may need a lower `threshold`.
 
 A part is one connected piece of the filled outline, as seen inside the picture. Loops that touch or overlap make one part. A hole isn't a part, but an island in it is. Pieces that only join outside the picture are separate parts, and what's wholly outside is none.
 
@@ -144,7 +146,7 @@ The compiler also checks that a clip depends on nothing but its story: no clock,
 
 Those rules rely on these jobs, which are only tested:
 - Reading the JSON and the path data, accepting every good story, and wording a refusal.
-- Filling an outline, finding its parts and their areas, and measuring the overlap and each part's fullness.
+- Filling an outline, finding its parts, their areas and what's far from them, and measuring the overlap and each part's fullness.
 - Working out where the pipe is at a given time.
 - Moving the smoke as the steering asks, and painting it. One test judges a small clip's saved pixels, and finds each logged likeness within 4 points.
 - Writing likeness.csv, and all of the report above its last lines. That includes leaving the pre-roll out of them.
@@ -156,8 +158,8 @@ Also only tested:
 - That the ember is where the pipe is, that a moving pipe's trail has no gaps, and that a resting pipe acts like a source that's one place.
 - That a longer hold, or a cut or stretched release, has the same frames as one that was asked for.
 - That a clip with a pre-roll has the same frames as the end of one that starts that much sooner.
-- That a story with no `at`, `length`, `preroll` or list of places makes the same files as it did before there were any, and that a `preroll` of 0 changes nothing.
-- That shapes with one part make the same frames and likenesses as they did before parts counted.
+- That a `preroll` of 0 changes nothing.
+- That two small stories, whose shapes pass no sooner than they once did, keep the frames that they had, and no likeness is lower.
 - That the same story makes the same bytes, on different numbers of cores.
 - That an earlier clip is removed and other files aren't, and that two runs never mix their frames, even if the folder is moved.
 - That after a kill, a power cut or a failing disk, a folder with a report has just that report's clip.

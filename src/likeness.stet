@@ -1,27 +1,31 @@
 // Measures how much the smoke looks like a shape.
 import ./field { Field }
 import ./parts { Part }
+import ./target { Target }
 import ./timeline { Percent }
 
 // Smoke this dense reads as solid. More doesn't make up for a gap somewhere else.
 const solid_density: F32 = 0.5
 
+// Smoke under this is faint, like the thread that's left between the pipe and a shape.
+const faint_density: F32 = 0.3 * solid_density
+
 // Returns the lower of the overlap and the fullness of the emptiest part, leaving out specks.
-pub fn measure(density: Field, shape: Field, shape_parts: [Part], in_view: Field) -> Percent {
-  claim result <= overlap(density, shape, in_view)
-  claim every part in shape_parts {
-    if not part.is_speck() { result <= fullness(density, shape, in_view, part) }
+pub fn measure(density: Field, target: Target, in_view: Field) -> Percent {
+  claim result <= overlap(density, target, in_view)
+  claim every part in target.parts {
+    if not part.is_speck() { result <= fullness(density, target.shape, in_view, part) }
   }
 
   // Nothing else holds a shape back.
-  claim result == overlap(density, shape, in_view) or any part in shape_parts {
-    part.area >= 9.0 and result == fullness(density, shape, in_view, part)
+  claim result == overlap(density, target, in_view) or any part in target.parts {
+    part.area >= 9.0 and result == fullness(density, target.shape, in_view, part)
   }
 
-  var lowest = overlap(density, shape, in_view)
-  for part in shape_parts {
+  var lowest = overlap(density, target, in_view)
+  for part in target.parts {
     if not part.is_speck() {
-      lowest = min(lowest, fullness(density, shape, in_view, part))
+      lowest = min(lowest, fullness(density, target.shape, in_view, part))
     }
   }
 
@@ -29,13 +33,15 @@ pub fn measure(density: Field, shape: Field, shape_parts: [Part], in_view: Field
 }
 
 // Returns the area that's both smoke and shape, as a share of the area that's either, rounded down.
-// So gaps in the shape and smoke outside it both count against it. `in_view` is the share of
-// each cell that's in the picture, since smoke that nobody sees spoils nothing.
-fn overlap(density: Field, shape: Field, in_view: Field) -> Percent {
-  require density.cells.size == shape.cells.size, in_view.cells.size == shape.cells.size
+// So gaps in the shape and smoke outside it both count against it, unless that's faint and far.
+// `in_view` is the share of each cell that's in the picture, since smoke that nobody sees spoils
+// nothing.
+fn overlap(density: Field, target: Target, in_view: Field) -> Percent {
+  require density.cells.size == target.shape.cells.size, in_view.cells.size == density.cells.size
 
   var both = 0.0, either = 0.0
-  for i, wanted in shape.cells {
+  for i, wanted in target.shape.cells {
+    if density.cells[i] < faint_density and target.far.cells[i] > 0.0 { continue }
     seen = smoke_seen(density, in_view, i)
     both += min(seen, wanted)
     either += max(seen, wanted)

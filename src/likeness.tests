@@ -3,8 +3,13 @@ fn band(from: Int, to: Int, density: F32) -> Field {
   Field.of(10, 2, (x, _) => if from <= x < to { density } else { 0.0 })
 }
 
+// No cell is far from it.
+fn nearby(shape: Field, shape_parts: [Part] = []) -> Target {
+  Target { shape, parts: shape_parts, far: Field.new(shape.width, shape.height) }
+}
+
 fn in_full_view(density: Field, shape: Field) -> Percent {
-  measure(density, shape, [], band(0, 10, 1.0))
+  measure(density, nearby(shape), band(0, 10, 1.0))
 }
 
 test "solid smoke in just the shape is a perfect likeness" {
@@ -26,7 +31,22 @@ test "gaps, thin smoke and a fog that hides the shape all count against it" {
 test "it rounds down" { expect in_full_view(band(0, 2, 1.0), band(0, 3, 1.0)) == 66 }
 
 test "smoke outside the picture doesn't count" {
-  expect measure(band(0, 6, 1.0), band(2, 6, 1.0), [], band(2, 8, 1.0)) == 100
+  expect measure(band(0, 6, 1.0), nearby(band(2, 6, 1.0)), band(2, 8, 1.0)) == 100
+}
+
+// Measures a full shape of eight cells, with more smoke in two cells that are near or far.
+fn with_stray_smoke(density: F32, is_far: Bool) -> Percent {
+  target = Target { ..nearby(band(0, 4, 1.0)), far: band(8, 10, 1.0) }
+  stray = if is_far { 8 } else { 7 }
+  smoke = Field.of(10, 2, (x, _) => if x < 4 { 1.0 } else if x == stray { density } else { 0.0 })
+  measure(smoke, target, band(0, 10, 1.0))
+}
+
+test "stray smoke counts in full, unless it's both faint and far" {
+  expect with_stray_smoke(0.149, is_far: true) == 100
+  expect with_stray_smoke(0.149, is_far: false) == 93
+  expect with_stray_smoke(0.15, is_far: true) == 93
+  expect with_stray_smoke(0.5, is_far: true) == 80
 }
 
 test "a part's fullness goes by its own area, and not by the smoke around it" {
@@ -47,7 +67,11 @@ fn with_two_parts(top_density: F32, low_density: F32, low_share: F32 = 1.0) -> P
     Part { cells: List.filled_by(9, i => 81 + i), area: 9.0 * low_share },
   ]
   in_view = Field.of(9, 10, (_, _) => 1.0)
-  measure(two_bars(top_density, low_density), two_bars(1.0, low_share), shape_parts, in_view)
+  measure(
+    two_bars(top_density, low_density),
+    nearby(two_bars(1.0, low_share), shape_parts),
+    in_view,
+  )
 }
 
 fn two_bars(top: F32, low: F32) -> Field {

@@ -233,8 +233,10 @@ test "whenever its folder is moved, a run leaves its whole clip in one place" wi
 // The first shape is on the left and the second is on the right. The third has no time to form.
 const three_shapes = `
   {"width": 24, "height": 24, "grid": 24, "fps": 1, "source": {"x": 12, "y": 23}, "shapes": [
-    {"name": "left", "outline": "M2 6h8v8H2z", "allowance": 9, "hold": 1, "release": 1},
-    {"name": "right", "outline": "M14 6h8v8h-8z", "allowance": 9, "hold": 1, "release": 1},
+    {"name": "left", "outline": "M2 6h8v8H2z", "threshold": 80,
+     "allowance": 9, "hold": 1, "release": 1},
+    {"name": "right", "outline": "M14 6h8v8h-8z", "threshold": 80,
+     "allowance": 9, "hold": 1, "release": 1},
     {"name": "speck", "outline": "M1 1h2v2H1z", "allowance": 1, "hold": 1, "release": 0}
   ]}
   `
@@ -256,13 +258,17 @@ fn blue_levels(frame: Int) -> List<u8> {
 fn is_smoky(frame: Int, x: Int, y: Int) -> Bool { blue_levels(frame)[24 * y + x] > 70 }
 
 // Judges a frame from its pixels alone. The room's blue is below 24, and solid smoke's is near 104.
+// Faint smoke's is up to 51, which is over 30% of the way since thin smoke shows more for its
+// density.
 fn likeness_by_eye(frame: Int, square: (Int, Int, Int)) -> F64 {
   (left, top, side) = square
   var inside = 0.0, outside = 0.0
   for pixel, blue in blue_levels(frame) {
     smoke = ((F64(blue) - 24.0) / 80.0).clamp(0.0, 1.0)
     is_inside = left <= pixel % 24 < left + side and top <= pixel / 24 < top + side
-    if is_inside { inside += smoke } else { outside += smoke }
+    (x, y) = (F64(pixel % 24 - left) + 0.5, F64(pixel / 24 - top) + 0.5)
+    is_far = (x - x.clamp(0.0, F64(side))).hypot(y - y.clamp(0.0, F64(side))) > 0.12 * 24.0
+    if is_inside { inside += smoke } else if blue > 51 or not is_far { outside += smoke }
   }
 
   100.0 * inside / (F64(side * side) + outside)

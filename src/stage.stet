@@ -7,12 +7,12 @@ import ./air { Air }
 import ./field { Field }
 import ./flow { Flow, gradient }
 import ./likeness
-import ./parts
 import ./picture
 import ./pipe { Interval }
 import ./smoke { Smoke }
 import ./steering { Guide }
 import ./story { Story }
+import ./target { Target }
 import ./timeline { Percent, Phase, Shot }
 
 const min_steps_per_second = 72
@@ -34,31 +34,34 @@ pub type Stage {
   pub readonly tale: Story,
   air: Air,
   smoke: Smoke,
+  target: Target,
   guide: Guide,
   in_view: Field,
   steps_taken: Int = 0,
   pub readonly frame: Int = 0,                        // the number of the latest
   pub readonly aim: ProofOnly<Size> = proof_only(0),  // the shape that the guide is for
 }
-  // The guide has that shape's own outline and parts.
+  // The target and the guide have that shape's own outline and parts.
   claim @aim < @tale.outlines.size
-    and identical(@guide.shape, @tale.layout.fill(@tale.outlines[@aim]))
-    and identical(@guide.parts, parts.find(@tale.layout, @tale.outlines[@aim]))
+    and identical(@target, Target.new(@tale.layout, @tale.outlines[@aim]))
+    and identical(@guide.shape, @target.shape)
+    and identical(@guide.parts, @target.parts)
   claim identical(@in_view, @tale.layout.in_view())
 
-fn guide_for(tale: Story, shape: Size) -> Guide {
+fn guide_for(tale: Story, shape: Size, target: Target) -> Guide {
   allowance_seconds = F32(tale.cues[shape].allowance) / F32(tale.fps)
-  (grid, drawn) = (tale.layout, tale.outlines[shape])
-  Guide.new(grid.fill(drawn), parts.find(grid, drawn), F32(grid.resolution), allowance_seconds)
+  Guide.new(target.shape, target.parts, F32(tale.layout.resolution), allowance_seconds)
 }
 
 pub fn Stage.new(tale: Story) -> Stage {
   (columns, rows) = (tale.layout.columns, tale.layout.rows)
+  target = Target.new(tale.layout, tale.outlines[0])
   Stage {
     tale,
     air: Air.new(columns, rows),
     smoke: Smoke.new(columns, rows),
-    guide: guide_for(tale, 0),
+    guide: guide_for(tale, 0, target),
+    target,
     in_view: tale.layout.in_view(),
   }
 }
@@ -174,8 +177,8 @@ fn Stage.step(edit self, phase: Phase, during: Interval) {
 // Whether each part of that shape that has an area of nine cells is at least this full of smoke.
 pub spec fn Stage.fills_each_part(self, shape: Size, least: Percent) -> Bool {
   grid = @tale.layout
-  shape < @tale.outlines.size and every part in parts.find(grid, @tale.outlines[shape]) {
-    filled = grid.fill(@tale.outlines[shape])
+  shape < @tale.outlines.size and every part in Target.new(grid, @tale.outlines[shape]).parts {
+    filled = Target.new(grid, @tale.outlines[shape]).shape
     if part.area >= 9.0 {
       likeness.fullness(@smoke.coarse(), filled, grid.in_view(), part) >= least
     }
@@ -186,7 +189,7 @@ pub spec fn Stage.fills_each_part(self, shape: Size, least: Percent) -> Bool {
 pub fn Stage.advance(edit self, shot: Shot) -> Percent {
   claim identical(@tale, old @tale) and @frame == shot.number
   claim @aim == if shot.starts_afresh() { shot.shape } else { old @aim }
-  claim result == likeness.measure(@smoke.coarse(), @guide.shape, @guide.parts, @in_view)
+  claim result == likeness.measure(@smoke.coarse(), @target, @in_view)
   claim @fills_each_part(@aim, result)
 
   // The guide only lets go in a release, and never tightens there.
@@ -222,14 +225,15 @@ pub fn Stage.advance(edit self, shot: Shot) -> Percent {
   }
 
   if shot.starts_afresh() {
-    @guide = guide_for(@tale, shot.shape)
+    @target = Target.new(@tale.layout, @tale.outlines[shot.shape])
+    @guide = guide_for(@tale, shot.shape, @target)
     @aim = proof_only(shot.shape)
   }
 
   @frame = shot.number
   (during, steps) = (Interval.of_frame(shot.number, @tale.fps), @steps_per_frame())
   for step in 0..steps { @step(shot.phase, during.piece(step, steps)) }
-  likeness.measure(@smoke.coarse(), @guide.shape, @guide.parts, @in_view)
+  likeness.measure(@smoke.coarse(), @target, @in_view)
 }
 
 fn Stage.ember(self) -> Vec2 { pipe_at(@tale, F64(@frame) / F64(@tale.fps)) }

@@ -78,7 +78,11 @@ test "smoke forms a shape, keeps it, curls away, and forms the next" {
   var stage = small_stage()
   expect stage.play(0, :forming, 144) >= 60
   expect stage.play(0, :holding, 24) >= 60
-  expect stage.play(0, :releasing, 48) < 30
+  _ = stage.play(0, :releasing, 48)
+
+  // Here even faint, far smoke counts, since that's what it has curled away into.
+  nothing_far = Target { ..stage.target, far: Field.new(32, 32) }
+  expect likeness.measure(stage.smoke.coarse(), nothing_far, stage.in_view) < 30
   expect stage.play(1, :forming, 144) >= 60
 }
 
