@@ -409,3 +409,33 @@ test "a moving pipe puffs as much as one that rests" {
 
   expect stage.smoke.amount().is_near(still.smoke.amount(), 0.05 * still.smoke.amount())
 }
+
+// A mark that's less than a cell each way, at least three cells from both shapes below. Its place
+// and size are in quarters of a cell.
+type MarkLeft = Int where 0 <= it <= 32
+type MarkTop = Int where 28 <= it <= 92
+type MarkSide = Int where 1 <= it <= 3
+data Mark { left: MarkLeft, top: MarkTop, width: MarkSide, height: MarkSide }
+
+fn Mark.path(self) -> Text {
+  [left, top, width, height] = [@left, @top, @width, @height].map(each => F64(each) / 4.0) else {
+    panic("there are four")
+  }
+
+  "M{left} {top}h{width}v{height}h-{width}z"
+}
+
+test "a stray mark changes neither the smoke nor the likeness" (mark: Mark, is_first: Bool) {
+  set_time_limit(120s)
+  drawing = each(one_part, two_parts, "M20 20h1v1h-1z")
+  path = if is_first { mark.path() + drawing } else { drawing + mark.path() }
+  var plain = Stage.new(hurried_story(drawing)), marked = Stage.new(hurried_story(path))
+
+  // There's faint smoke everywhere, so it matters which of it is near the shape.
+  plain.smoke.puff(vec2(16.0, 16.0), 24.0, 0.14)
+  marked.smoke = plain.smoke
+  for phase in [Phase.forming, Phase.holding] {
+    expect marked.play(0, phase, 1) == plain.play(0, phase, 1)
+    expect marked.smoke.density == plain.smoke.density
+  }
+}
