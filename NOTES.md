@@ -16,6 +16,7 @@ Should a pre-roll be able to use up a shape's hold? The ticket says that the sto
 10. Whatever the seed or grid, a shape is held from its moment for its whole `hold`, and a clip with a `length` has exactly that many frames.
 11. No frame of the pre-roll is saved, and moments and `length` count from the first frame that is.
 12. A `preroll` of 0 makes the same files as none.
+13. A stray mark that's left out changes nothing in the frames, likeness.csv or the report.
 
 ## Other rules
 - Without a `length`, the clip's length is found, so a shape that forms early makes it shorter, unless it or a later one has a moment.
@@ -44,7 +45,8 @@ Should a pre-roll be able to use up a shape's hold? The ticket says that the sto
 - A long, narrow neck is a thin stroke too, as where a sharp tip touches another piece. A thin stroke that stops just short of a piece doesn't join it.
 - Thin strokes that overlap, or cross at a shallow angle or in a nearly solid mesh, are as thick as the spot that they make.
 - A line that encloses nothing joins nothing.
-- A part's area is measured at 16 points in each cell. So one that's very near nine cells, or is thinner than a quarter of a cell, may fall on either side of that limit.
+- A part's area is measured at 16 points in each cell. So one that's near one cell or nine, or is thinner than a quarter of a cell, may fall on either side of that limit.
+- A mark that's close enough to count as one part with another piece isn't a stray mark.
 - In a shape with several parts, one that lacks smoke draws it from the others, even during the hold, and spare smoke around a full one fades quickly. Specks get neither.
 - An open path is closed with a straight line. A number in a path may be up to a billion in size.
 - A misspelled or null setting is refused. So is a name that's blank or has control characters. Two shapes may have the same name.

@@ -118,9 +118,10 @@ The grid sets some limits. With the default size and grid, a cell is 4 pixels wi
 
 - Pieces less than three cells apart may count as one part.
 - Pieces of nine cells or more that are joined only by strokes less than two cells wide are separate parts, like a house and a kite on a string. Each bit of such a stroke goes with the nearest piece. A stroke at least three cells wide joins them, and one in between may go either way. A thin stroke that leads to no such piece makes no new part.
-- A part with less area than nine cells counts only toward the overlap. A shape can pass without such a speck, and it may get no smoke. A finer `grid` makes it count.
+- A part with less area than nine cells counts only toward the overlap. A shape can pass without such a speck, and it may get no smoke. A finer `grid` makes it count. If a speck, such as an 11-pixel eye, is near the plume, it may swell into a much larger blob.
+- A part with less area than one cell is a stray mark. If its shape has a part of one cell or more, the mark is left out altogether, as if you hadn't drawn it.
 
-**A `best` of 0%** may mean that just one part had no smoke, even if the rest looked right, or that the smoke hadn't reached the shape at all. Look at the held frames to see which. Then try a longer `allowance`, since a part across the picture from the rest can take 10 seconds. Or move that part or the source nearer, or remove it if it's a stray mark. A lower `threshold` won't help.
+**A `best` of 0%** may mean that just one part had no smoke, even if the rest looked right, or that the smoke hadn't reached the shape at all. Look at the held frames to see which. Then try a longer `allowance`, since a part across the picture from the rest can take 10 seconds. Or move that part or the source nearer, or remove it if you didn't mean to draw it. A lower `threshold` won't help.
 
 ## What's proved, and what's tested
 
@@ -158,6 +159,7 @@ Also only tested:
 - That the ember is where the pipe is, that a moving pipe's trail has no gaps, and that a resting pipe acts like a source that's one place.
 - That a longer hold, or a cut or stretched release, has the same frames as one that was asked for.
 - That a clip with a pre-roll has the same frames as the end of one that starts that much sooner.
+- That a stray mark that's left out changes nothing in the frames, likeness.csv or the report.
 - That a `preroll` of 0 changes nothing.
 - That two small stories, whose shapes pass no sooner than they once did, keep the frames that they had, and no likeness is lower.
 - That the same story makes the same bytes, on different numbers of cores.

@@ -23,6 +23,12 @@ pub fn find(grid: Layout, drawn: Outline) -> List<Part> {
     .map(cells => Part { area: cells.sum(cell => shape.cells[cell]), cells })
 }
 
+// Leaves out stray marks, which are parts of less than a cell, unless the shape has nothing else.
+pub fn without_marks(found: [Part]) -> List<Part> {
+  kept = found.filter(part => part.area >= 1.0)
+  if kept.is_empty() { found } else { kept }
+}
+
 // Groups the shape's cells. Those that share a side or a corner are together, so pieces that are
 // less than three cells apart may be too.
 fn connected(shape: Field, touched: Field) -> List<List<Size>> {

@@ -1,4 +1,5 @@
 // An outline as it lies on the grid, which the smoke is steered toward and judged against.
+// It has no trace of a stray mark that's left out.
 import ./field { Field }
 import ./layout { Layout, samples_per_side }
 import ./outline { Outline }
@@ -14,12 +15,21 @@ pub data Target {
 }
 
 pub fn Target.new(grid: Layout, drawn: Outline) -> Target {
-  samples = grid.samples(drawn)
-  Target {
-    shape: samples.shrunk(samples_per_side),
-    parts: parts.find(grid, drawn),
-    far: far_cells(grid, samples),
+  kept = parts.without_marks(parts.find(grid, drawn))
+  samples = only_in(kept, grid.samples(drawn), grid)
+  Target { shape: samples.shrunk(samples_per_side), parts: kept, far: far_cells(grid, samples) }
+}
+
+// Clears the samples that aren't in any of these parts.
+fn only_in(kept: [Part], samples: Field, grid: Layout) -> Field {
+  var is_kept = Field.new(grid.columns, grid.rows)
+  for part in kept {
+    for cell in part.cells { is_kept.cells[cell] = 1.0 }
   }
+
+  Field.of(samples.width, samples.height, (x, y) => {
+    samples.at(x, y) * is_kept.at(x / samples_per_side, y / samples_per_side)
+  })
 }
 
 // The steering's distances go by whole cells, and so can be more than half a cell out. This goes by

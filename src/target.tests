@@ -35,3 +35,24 @@ test "a cell is far if it's over 12% of the longer side from the shape, give or 
     }
   }
 }
+
+// One cell is four pixels, as it is by default.
+fn target_of(path: Str) -> Target { Target.new(Layout.new(160, 160, 40), outline.parse(path)) }
+
+test "a speck of one cell or more is kept, and anything less is left out" {
+  square = "M8 8h40v40H8z"
+  expect target_of(square + "M101 101h5v3h-5z") == target_of(square)
+  side = each(4, 11)
+  expect target_of(square + "M101 101h{side}v{side}h-{side}z").parts.map(part => part.area)
+    == [100.0, F32(side * side) / 16.0]
+}
+
+test "a shape that's nothing but marks keeps them" {
+  marks = target_of("M8 8h2v2H8z M101 101h3v3h-3z")
+  expect marks.parts.size == 2 and marks.shape.total() == 13.0 / 16.0
+}
+
+test "a stray mark is left out of a shape that has a string too" {
+  kite = "M8 8h40v40H8z M40 20h80v4H40z M120 12h20v20h-20z"
+  expect target_of(kite + "M{each(20, 80, 130)} 60h1v1h-1z") == target_of(kite)
+}
