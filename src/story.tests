@@ -28,6 +28,10 @@ test to_frames {
   1.02, 24       => 24
   1.03, 24       => 25
   1.25, 2        => 3
+  2.1, 25        => 53
+  2.3, 25        => 58
+  2.5, 25        => 63
+  2.05, 30       => 62
   0.0, 24        => 0
   1.0e-300, 1    => 1
   86_400.0, 1000 => 86_400_000

@@ -158,3 +158,18 @@ expect_refused "$still"', "preroll": 0.25, "length": 0.25' '{'"$slow_ship"'}' \
 
 expect_refused "$still"', "preroll": -1' '{'"$slow_ship"'}' \
   '"preroll": must be from 0 seconds to a day'
+
+# A time that's halfway between two frames rounds up.
+far_ship='"name": "ship", "outline": "M560 40h40v40h-40z", "release": 0'
+expect_report "$still"', "fps": 25, "length": 2.3' \
+  '{'"$far_ship"', "allowance": 0.2, "hold": 0.2}' <<'END'
+58 frames at 25 fps, 2.32 s
+
+shape  starts  first  forming  hold  release  frames  best  needed  outcome
+ship   0.00 s      0        5     5       48      58    0%     75%  never formed
+
+Never formed: ship
+END
+
+expect_refused "$still"', "fps": 30' '{'"$far_ship"', "allowance": 2.05, "hold": 0.25, "at": 2}' \
+  "ship can't be ready before frame 62"
