@@ -66,12 +66,14 @@ pub data Story {
 
 pub data Mistake { message: Text }
 
-// A time is rounded to the nearest frame, but one that isn't zero always gets a frame.
+// A time is rounded to the nearest frame, but one that isn't zero always gets a frame. One
+// that's written as halfway between two frames reads as just that quotient, and rounds up.
 spec fn is_nearest_frame(frames: Size, seconds: F64, fps: FrameRate) -> Bool {
   exact = seconds * F64(fps)
   if seconds == 0.0 { return frames == 0 }
   if exact < 1.0 { return frames == 1 }
   (F64(frames) - exact).abs() <= 0.500001
+    and F64(2 * frames - 1) / F64(2 * fps) <= seconds < F64(2 * frames + 1) / F64(2 * fps)
 }
 
 spec fn is_nearest_if_given(frames: Size?, seconds: F64?, fps: FrameRate) -> Bool {

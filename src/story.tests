@@ -37,6 +37,24 @@ test to_frames {
   86_400.0, 1000 => 86_400_000
 }
 
+// Reads a pre-roll of so many billionths of a second, written as a decimal.
+fn frames_in(billionths: Int, fps: FrameRate) -> Size {
+  time = "{billionths / 1_000_000_000}.{(billionths % 1_000_000_000).zero_pad(9)}"
+  settings = `"width": 16, "height": 16, "grid": 16, "fps": ` + "{fps}, " + with_preroll(time)
+  parse(sample.replace("470", "9").replace(`"shapes"`, settings)).preroll
+}
+
+test "a time rounds up from halfway between two frames, and down from just under it" {
+  fps = each(24, 25, 30, 50, 60, 100, 1000)
+  for frame in 1..150 {
+    // Only some halves can be written exactly.
+    scaled = (2 * frame + 1) * 500_000_000
+    if scaled % fps != 0 { continue }
+    expect frames_in(scaled / fps, fps) == frame + 1
+    expect frames_in(scaled / fps - 1, fps) == frame
+  }
+}
+
 test "every setting reaches the story" {
   story = parse(`
     {"width": 90, "height": 70, "fps": 10, "grid": 32, "seed": 7, "source": {"x": 9, "y": 60},
