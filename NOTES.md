@@ -34,7 +34,7 @@ Should a pre-roll be able to use up a shape's hold? The ticket says that the sto
 - A likeness that equals the threshold passes. It's rounded down to a whole percent first.
 - One passing frame is enough, even if the smoke is only moving through the shape.
 - A shape that first passes during its hold is "formed late". One that passes in neither its forming nor its hold is "never formed".
-- A time is rounded to the nearest frame, but one that isn't zero gets at least a frame. The pipe's times aren't rounded.
+- A time is rounded to the nearest frame, and up from exactly halfway, but one that isn't zero gets at least a frame. The pipe's times aren't rounded.
 - The frame that passes the threshold is the last of the forming, and the hold starts with the next.
 - A hold runs its full time, with the steering at full strength from its first frame, even if the likeness falls again.
 - A shape's `best` likeness leaves out its wait and its release.

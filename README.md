@@ -127,7 +127,7 @@ The grid sets some limits. With the default size and grid, a cell is 4 pixels wi
 
 These rules are proved for every story. They're about timing, steering and reporting. **None of them says that the smoke looks like your shape.** A shape is "held" while the smoke is steered toward it, and its likeness can fall in that time, even after it has formed. likeness.csv shows how each frame did.
 
-- **Your story.** Each shape keeps its turn, name, threshold and outline, and the pipe keeps its places and times. All times but the pipe's are rounded to the nearest frame, and one that isn't zero gets at least a frame.
+- **Your story.** Each shape keeps its turn, name, threshold and outline, and the pipe keeps its places and times. All times but the pipe's are rounded to the nearest frame. One that's written as exactly halfway between two frames rounds up, and one that isn't zero gets at least a frame.
 - **The order.** The shapes come in order, and none is skipped. Each frame is steered toward its own shape's outline, if it's steered at all.
 - **The length.** The shapes' counts of saved frames add up to the clip's length, which is exactly the story's `length` if it has one. That many frames are saved, numbered from 0 with no gap.
 - **The pre-roll.** All of its frames are played before frame 0, and none is saved. Moments and `length` count from frame 0. That the pipe rests until then is only tested.

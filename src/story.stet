@@ -85,7 +85,11 @@ fn to_frames(seconds: SecondsOrZero, fps: FrameRate) -> Size {
   claim is_nearest_frame(result, seconds, fps)
 
   if seconds == 0.0 { return 0 }
-  max((seconds * F64(fps)).round().to_int() else panic("a day's frames fit in an Int"), 1)
+  whole = (seconds * F64(fps)).floor().to_int() else panic("a day's frames fit in an Int")
+
+  // The product can fall just short of a half, as 2.3 * 25 does, so this compares the times.
+  halfway = F64(2 * whole + 1) / F64(2 * fps)
+  max(if seconds >= halfway { whole + 1 } else { whole }, 1)
 }
 
 fn to_frames_if_given(seconds: SecondsOrZero?, fps: FrameRate) -> Size? {
