@@ -173,3 +173,12 @@ END
 
 expect_refused "$still"', "fps": 30' '{'"$far_ship"', "allowance": 2.05, "hold": 0.25, "at": 2}' \
   "ship can't be ready before frame 62"
+
+expect_report "$still"', "preroll": 0.25' '{'"$far_ship"', "allowance": 0.25, "hold": 0.04}' <<'END'
+1 frame at 24 fps, 0.04 s
+
+shape  starts  first  forming  hold  release  frames  best  needed  outcome
+ship   0.00 s      0        0     1        0       1    0%     75%  never formed
+
+Never formed: ship
+END

@@ -28,5 +28,5 @@ END
 
 # The same grid, with a pre-roll that takes the only frame of forming.
 sed 's/"fps": 1000,/& "preroll": 0.001,/' story.json > preroll.json
-"$PROGRAM" preroll.json clip | grep -q '^1 frame'
+"$PROGRAM" preroll.json clip | grep -qx '1 frame at 1000 fps, 0.00 s'
 test "$(ls clip/*.ppm)" = clip/frame-00000.ppm
