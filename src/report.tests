@@ -43,6 +43,16 @@ test "the first line writes the clip's length as the table does, with no comma" 
     """
 }
 
+type ClipLength = Int where 1 <= it <= 1200
+
+test "the first line agrees with the number of frames that were saved" (length: ClipLength) {
+  cue = Cue { name: "far", threshold: 1, allowance: 1, hold: 1, release: 0 }
+  var clip = Timeline.new([cue], length, 1)
+  while clip.next_shot() is not none { clip.record(0) }
+  expect timing(clip, 1).lines()[0]
+    == length.with_noun("frame").replace(",", "") + " at 1 fps, {length}.00 s"
+}
+
 test "the log has each frame's likeness" {
   expect likeness_log(clip_of(["ship", "whale"], [85, 90, 30, 10, 80, 70, 9])) == """
     frame,shape,phase,likeness
