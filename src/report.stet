@@ -78,7 +78,8 @@ spec fn verdict(missed: [Text]) -> [u8] {
 pub fn timing(clip: Timeline, fps: FrameRate) -> Text {
   claim result.bytes.ends_with("\n".bytes + verdict(never_formed(clip.takes)))
 
-  var text = "{clip.length()} frames at {fps} fps, {seconds(clip.length(), fps)}\n\n"
+  noun = if clip.length() == 1 { "frame" } else { "frames" }
+  var text = "{clip.length()} {noun} at {fps} fps, {seconds(clip.length(), fps)}\n\n"
   text.add("{shape_table(clip.takes, fps)}\n")
   missed = never_formed(clip.takes)
   if missed.is_empty() { text.add("Every shape formed.\n") }
