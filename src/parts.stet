@@ -53,11 +53,10 @@ fn split(cells: [Size], owners: [Size?], columns: Size) -> List<List<Size>> {
   owned = cells.filter(cell => owners[cell] is not none)
   if owned.all(cell => owners[cell] == owners[owned[0]]) { return [cells] }
 
+  var closest = List.filled(cells.size, Size(0))
+  closest.parallel_each((i, edit each) => { each = nearest(cells[i], owned, columns) })
   var found = Map<Size?, List<Size>>()
-  for cell in cells {
-    found.get_or_insert(owners[nearest(cell, owned, columns)], []).push(cell)
-  }
-
+  for i, cell in cells { found.get_or_insert(owners[closest[i]], []).push(cell) }
   found.values()
 }
 

@@ -54,8 +54,8 @@ fn builds(filled: Field, touched: Field) -> List<Build> {
   })
 }
 
-// Connected samples that are all thick or all thin. `neighbors` has a sample of each other region
-// that they touch.
+// Connected samples that are all thick or all thin. `neighbors` are the other regions that they
+// touch, by their places in the list of them all.
 data Region { build: Build, samples: List<Size>, neighbors: Set<Size> = Set() }
 
 fn regions(sample_builds: [Build], width: Size) -> List<Region> {

@@ -15,6 +15,11 @@ test "$(wc -c < clip/frame-00001.ppm)" -eq $((17 + 8192 * 8192 * 3))
 sed 's/"half"/"halves"/; s/8192z/8192z M0 99V8192H8093z/' story.json > halves.json
 "$PROGRAM" halves.json clip | grep -qx 'Never formed: halves'
 
+# The same grid, with two bars and a hundred thin strokes between them.
+strokes=$(for top in $(seq 0 80 7920); do printf 'M0 %sh8192v6H0z' "$top"; done)
+sed "s/M0 0H8192V8192z/M0 0h60v8192H0z M8132 0h60v8192h-60z $strokes/" story.json > ladder.json
+"$PROGRAM" ladder.json clip | grep -qx 'Never formed: half'
+
 # The same again, with a wait, and a pipe that crosses the picture from one frame to the next.
 cat > moving.json <<'END'
 {"width": 8192, "height": 8192, "grid": 1024, "fps": 1000, "length": 0.003,
