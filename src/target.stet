@@ -15,6 +15,11 @@ pub data Target {
 }
 
 pub fn Target.new(grid: Layout, drawn: Outline) -> Target {
+  // Only a part of less than a cell is ever left out.
+  claim every part in parts.find(grid, drawn) {
+    if part.area >= 1.0 { result.parts.has(part) }
+  }
+
   kept = parts.without_marks(parts.find(grid, drawn))
   samples = only_in(kept, grid.samples(drawn), grid)
   Target { shape: samples.shrunk(samples_per_side), parts: kept, far: far_cells(grid, samples) }
