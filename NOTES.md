@@ -1,13 +1,13 @@
 # Notes
 
 ## Open question
-Should a pre-roll be able to use up a shape's hold? The ticket says that the story "plays as usual" there. But a first shape with no `at` can finish forming before frame 0, and the clip would then lose some of its hold, or whole shapes, against rules 1 and 4. Those rules are kept: such a hold begins at once, as always, and lasts until one `hold` after frame 0.
+What else counts as a thin stroke between two pieces? The ticket doesn't say. For now, a long, narrow neck does, as where a sharp tip touches another piece. So does a thin stroke that stops just short of a piece, or runs close beside it. Such pieces are separate parts, so that neither can be missing from a shape that's called formed, but their smoke moves differently than if they were one.
 
 ## Rules that must always hold
 1. My shapes appear in the order that I gave, and none is skipped.
 2. The shapes' frame counts add up to the clip's length, and the folder has just those frames.
 3. A hold begins only when the likeness passes the threshold or the allowance runs out, and then at once. A frame of a wait can't pass.
-4. Every shape is held for at least as long as I asked, formed or not. No allowance or hold is shortened to make a story fit.
+4. Every shape is held for at least as long as I asked, formed or not. No allowance or hold is shortened to make a story fit, and a pre-roll never uses up a hold.
 5. The report names every shape that never formed, and accuses no other.
 6. Smoke comes only from where the pipe is at the time. It's carried to each part of a shape, and never painted there.
 7. The same story always makes the same clip.
@@ -42,8 +42,7 @@ Should a pre-roll be able to use up a shape's hold? The ticket says that the sto
 - Only what's inside the picture counts, of both an outline and the smoke. An outline that covers nothing there, or too little for the grid to see, is refused.
 - The nearest piece to a bit of thin stroke is found in a straight line, among the pieces that are tied together. A part's fullness takes in those bits, so a tiny piece with a long string counts for less than its string.
 - A piece has to be a little more than two cells across somewhere. A drawing that's all thin strokes is no piece, however large it is.
-- A long, narrow neck is a thin stroke too, as where a sharp tip touches another piece. A thin stroke that stops just short of a piece doesn't join it.
-- Thin strokes that overlap, or cross at a shallow angle or in a nearly solid mesh, are as thick as the spot that they make.
+- Where thin strokes overlap or cross, they're as thick as the spot that they make. So a nearly solid mesh may join two pieces, and the crossing of two wide or nearly parallel strokes may be a piece.
 - A line that encloses nothing joins nothing.
 - A part's area is measured at 16 points in each cell. So one that's near one cell or nine, or is thinner than a quarter of a cell, may fall on either side of that limit.
 - A mark that's close enough to count as one part with another piece isn't a stray mark.

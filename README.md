@@ -112,12 +112,12 @@ A frame's likeness is the lower of two figures, rounded down to a whole percent:
 
 Smoke that's both faint and far doesn't count against the overlap. A cell's smoke is faint if it's under 30% of what reads as solid. It's far if it's more than 12% of the picture's longer side from the shape, give or take half a cell. The rest of the pipe's plume still counts. So a 40-pixel square across the picture from the pipe forms, but a still smaller shape may need a lower `threshold`.
 
-A part is one connected piece of the filled outline, as seen inside the picture. Loops that touch or overlap make one part. A hole isn't a part, but an island in it is. Pieces that only join outside the picture are separate parts, and what's wholly outside is none.
+A part is one connected piece of the filled outline, as seen inside the picture. Loops that touch or overlap make one part, unless it's only by a thin stroke. A hole isn't a part, but an island in it is. Pieces that only join outside the picture are separate parts, and what's wholly outside is none.
 
 The grid sets some limits. With the default size and grid, a cell is 4 pixels wide.
 
 - Pieces less than three cells apart may count as one part.
-- Pieces of nine cells or more that are joined only by strokes less than two cells wide are separate parts, like a house and a kite on a string. Each bit of such a stroke goes with the nearest piece. A stroke at least three cells wide joins them, and one in between may go either way. A thin stroke that leads to no such piece makes no new part.
+- Pieces of nine cells or more that are joined only by strokes less than two cells wide are separate parts, like a house and a kite on a string. Each bit of such a stroke goes with the nearest piece. A stroke at least three cells wide joins them, and one in between may go either way. A thin stroke that leads to no such piece makes no new part. A sharp tip that touches another piece may count as a thin stroke.
 - A part with less area than nine cells counts only toward the overlap. A shape can pass without such a speck, and it may get no smoke. A finer `grid` makes it count. If a speck, such as an 11-pixel eye, is near the plume, it may swell into a much larger blob.
 - A part with less area than one cell is a stray mark. If its shape has a part of one cell or more, the mark is left out altogether, as if you hadn't drawn it.
 
@@ -138,7 +138,7 @@ These rules are proved for every story. They're about timing, steering and repor
 - **Releases.** Each runs just as asked, except one before a shape with `at`, and the last in a story with a `length`. It's only tested that one before an `at` is never stretched, or cut more than it has to be.
 - **What doesn't fit.** The check passes a story if, and only if, its moments and `length` can be kept when every shape uses its whole allowance and has its whole `hold` in the clip. Otherwise it finds the first misfit, and the least frame number that would do.
 - **Each likeness is its own frame's.** It's measured from the smoke that the frame is painted from, against that frame's shape. It's the lower of the overlap and the fullness of the emptiest part, leaving out specks.
-- **"Formed" takes every part but the specks.** A shape is only formed, or formed late, if every part of nine cells or more was as full as the threshold in one frame of its forming or its hold. That frame may be in the pre-roll, so it's possible that no saved frame passes. That thin strokes leave their pieces as separate parts is only tested. Pieces that a wide stroke joins are one part, so one of them can still be empty.
+- **"Formed" takes every part but the specks.** A shape is only formed, or formed late, if every part of nine cells or more was as full as the threshold in one frame of its forming or its hold. That frame may be in the pre-roll, so it's possible that no saved frame passes. That thin strokes leave their pieces as separate parts is only tested. Pieces that a wide stroke joins are one part, so one of them can still be empty, and so can a tiny piece whose string is most of its part.
 - **The shapes that never formed.** The report ends with a line for each shape that passed in neither its forming nor its hold, or says that every shape formed if there's none.
 - **The report is the clip's.** The report and likeness.csv are made from that clip, and saved only after its last frame. If a run makes a clip and exits with 0, it has printed that same report.
 - **Puffs come from the pipe.** Each is centered where the pipe is at some time since the frame before. Its radius is at most 4% of the picture's longer side, or one cell if that's more, and it changes nothing beyond the square around it. It's only tested that nothing else makes smoke, moves it by a leap or paints it in the picture.
