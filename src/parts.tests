@@ -235,10 +235,10 @@ test "with no stroke, pieces that touch or are in neighboring cells are one part
   kind: Small,
   near: Near,
 ) {
-  // The small piece faces a side or a corner of the other. If a sharp tip touches, or two corners
-  // do, the neck that they make may be long enough to be a thin stroke.
+  // The small piece faces a side or a corner of the other. The triangle's tip is so sharp that it
+  // may be a thin stroke itself, if it touches.
   faces_corner = each(false, true)
-  if near < 75 and (kind == :triangle or kind == :diamond and faces_corner) { return }
+  if kind == :triangle and near < 75 { return }
   x = hundredths(near) + match kind {
     :square => 3.2
     :diamond => 4.6
@@ -255,6 +255,16 @@ test "with no stroke, pieces that touch or are in neighboring cells are one part
   drawn = outline.parse(pose.small(kind) + other)
   expect find(grid(), drawn).map(part => part.cells)
     == connected(grid().fill(drawn), grid().touched(drawn).shrunk(samples_per_side))
+}
+
+test "a corner that touches a slanting side or another corner is no stroke" {
+  (pose, kind, x) = each(
+    (Pose { degrees: 17, right: 27, down: 26 }, Small.square, 3.2),
+    (Pose { degrees: 255, right: 77, down: 2 }, Small.square, 3.147),
+    (Pose { degrees: 150, right: 0, down: 42 }, Small.diamond, 4.63),
+  )
+  other = pose.polygon([(x, 0.0), (x + 4.0, -4.0), (x + 8.0, 0.0), (x + 4.0, 4.0)])
+  expect areas(pose.small(kind) + other).size == 1
 }
 
 // Two that are wider than this make a thick spot of about nine cells.

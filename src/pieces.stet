@@ -14,12 +14,14 @@ const thick_radius_squared = 20
 // This reaches from the middle of that disc into a square corner.
 const corner_radius_squared = 32
 
-// What's left is thin, but it's only a stroke if it's this long. Otherwise it's where two pieces
-// touch, or it's a sharp tip or a dot, which may be longer since it joins nothing. The thick at
-// each end of a stroke reaches into it, so one across a gap of three cells has little more than
-// half left.
-const least_joining_stroke = 7
+// What's left is thin, but it's only a stroke if it stretches this far. Otherwise it's where two
+// pieces touch, or it's a sharp tip or a dot, which may be longer since it joins nothing. The thick
+// reaches into each end of a stroke, so one across a gap of three cells may have just one left.
+const least_joining_stroke = 4
 const least_other_stroke = 16
+
+// Between the crossings of a net, a wide stroke has no length left at all.
+const least_wide_stroke = 5
 
 // A tip that has more cells than this doesn't taper, so it's the stub of a stroke.
 const largest_tip: F32 = 2.0
@@ -85,10 +87,20 @@ fn regions(sample_builds: [Build], width: Size) -> List<Region> {
   found
 }
 
-fn Region.is_stroke(self, width: Size) -> Bool {
-  least = if @neighbors.size > 1 { least_joining_stroke } else { least_other_stroke }
-  @build == :thin
-    and @samples.any(from => @samples.any(to => distance_squared(from, to, width) >= least * least))
+// A slanting edge leaves a ragged fringe of thin samples between the thick and the empty. That
+// mustn't count, so a stroke's length is taken clear of the one, and its width clear of the other.
+fn Region.is_stroke(self, sample_builds: [Build], width: Size) -> Bool {
+  if @build == :thick { return false }
+  if @neighbors.size < 2 { return @stretches(least_other_stroke, :thick, sample_builds, width) }
+  @stretches(least_joining_stroke, :thick, sample_builds, width)
+    or @stretches(least_wide_stroke, :empty, sample_builds, width)
+}
+
+fn Region.stretches(self, least: Int, clear_of: Build, sample_builds: [Build], width: Size) -> Bool {
+  clear = @samples.filter(each => around(width).all(step => sample_builds[each + step] != clear_of))
+
+  // The fringe can link a few stray samples that are far apart.
+  clear.size >= least and clear.any(from => clear.any(to => distance_squared(from, to, width) >= least * least))
 }
 
 // Returns the area that each region adds to its piece, in cells. A stroke adds none, even where the
@@ -114,8 +126,9 @@ fn areas(all: [Region], is_stroke: [Bool], filled: Field) -> List<F32> {
 // throughout a piece. `filled` and `touched` are an outline's samples.
 pub fn find(filled: Field, touched: Field) -> List<Size?> {
   (width, columns) = (filled.width, filled.width / samples_per_side)
-  all = regions(builds(filled, touched), width)
-  is_stroke = all.map(region => region.is_stroke(width))
+  sample_builds = builds(filled, touched)
+  all = regions(sample_builds, width)
+  is_stroke = all.map(region => region.is_stroke(sample_builds, width))
 
   // Regions that touch are tied, and are joined into one piece unless either is a stroke.
   var tied = UnionFind.new(), joined = UnionFind.new()
