@@ -91,16 +91,26 @@ fn regions(sample_builds: [Build], width: Size) -> List<Region> {
 // mustn't count, so a stroke's length is taken clear of the one, and its width clear of the other.
 fn Region.is_stroke(self, sample_builds: [Build], width: Size) -> Bool {
   if @build == :thick { return false }
-  if @neighbors.size < 2 { return @stretches(least_other_stroke, :thick, sample_builds, width) }
+  if @neighbors.size < 2 {
+    return @stretches(least_other_stroke, :thick, sample_builds, width)
+  }
+
   @stretches(least_joining_stroke, :thick, sample_builds, width)
     or @stretches(least_wide_stroke, :empty, sample_builds, width)
 }
 
-fn Region.stretches(self, least: Int, clear_of: Build, sample_builds: [Build], width: Size) -> Bool {
+fn Region.stretches(
+  self,
+  least: Int,
+  clear_of: Build,
+  sample_builds: [Build],
+  width: Size,
+) -> Bool {
   clear = @samples.filter(each => around(width).all(step => sample_builds[each + step] != clear_of))
 
   // The fringe can link a few stray samples that are far apart.
-  clear.size >= least and clear.any(from => clear.any(to => distance_squared(from, to, width) >= least * least))
+  if clear.size < least { return false }
+  clear.any(from => clear.any(to => distance_squared(from, to, width) >= least * least))
 }
 
 // Returns the area that each region adds to its piece, in cells. A stroke adds none, even where the
