@@ -17,7 +17,7 @@ That turns pipe smoke into a ship and then a whale, in about 16 seconds on four 
 
 `first` is the number of the shape's first frame, and the next four columns count frames. A shape that never formed also gets a line such as `Never formed: whale`.
 
-The folder gets frame-00000.ppm and so on, the report as report.txt, and each frame's likeness in likeness.csv. They replace any earlier clip there, and any other file that has such a name. The exit code is 0 if the clip was made, even if a shape never formed, 2 for a bad story or command line, and 1 if the clip couldn't be written.
+The folder gets frame-00000.ppm and so on, the report as report.txt, and each frame's likeness in likeness.csv. Any earlier clip there, and any other file that has such a name, is replaced or removed without warning. The exit code is 0 if the clip was made, even if a shape never formed, 2 for a bad story or command line, and 1 if the clip couldn't be written.
 
 ## A story
 
@@ -117,7 +117,8 @@ A part is one connected piece of the filled outline, as seen inside the picture.
 The grid sets some limits. With the default size and grid, a cell is 4 pixels wide.
 
 - Pieces less than three cells apart may count as one part.
-- Pieces of nine cells or more that are joined only by strokes less than two cells wide are separate parts, like a house and a kite on a string. Each bit of such a stroke goes with the nearest piece. A stroke at least three cells wide joins them, and one in between may go either way. A thin stroke that leads to no such piece makes no new part. A sharp tip that touches another piece may count as a thin stroke.
+- Pieces of nine cells or more that are joined only by strokes less than two cells wide are separate parts, like a house and a kite on a string. Each bit of such a stroke goes with the nearest piece. A stroke at least three cells wide joins them, and one in between may go either way. A thin stroke that leads to no such piece makes no new part.
+- A long, narrow neck may count as a thin stroke. So may a sharp tip that touches another piece, and a thin stroke that stops just short of a piece or runs close beside it. The pieces are then separate parts, and their smoke moves differently than if they were one.
 - A part with less area than nine cells counts only toward the overlap. A shape can pass without such a speck, and it may get no smoke. A finer `grid` makes it count. If a speck, such as an 11-pixel eye, is near the plume, it may swell into a much larger blob.
 - A part with less area than one cell is a stray mark. If its shape has a part of one cell or more, the mark is left out altogether, as if you hadn't drawn it.
 
