@@ -2,21 +2,14 @@
 # Runs shapes that have one part or several, for too short a time to reach a far one. Any smoke at
 # all passes their threshold, unless a part has none.
 set -eu
+. "$(dirname "$0")/helpers.sh"
 
-# Takes a name, an outline and a release.
-shape() {
-  printf '{"name": "%s", "outline": "%s", "release": %s,' "$1" "$2" "$3"
-  printf ' "allowance": 0.25, "hold": 0.25, "threshold": 1}'
+# Takes a name, an outline, and a release if there is one.
+easy_shape() {
+  shape "$1" "$2" "$brief"', "threshold": 1, "release": '"${3:-0}"
 }
 
-# Takes the shapes, and compares their report with standard input.
-expect_report() {
-  printf '{"source": {"x": 100, "y": 400}, "shapes": [%s]}' "$1" > story.json
-  "$PROGRAM" story.json clip > report
-  diff - report
-}
-
-expect_report "$(shape 'two squares' 'M60 340h80v80h-80z M560 40h40v40h-40z' 0)" <<'END'
+expect_report "$pipe" "$(easy_shape 'two squares' "$near $far")" <<'END'
 12 frames at 24 fps, 0.50 s
 
 shape        starts  first  forming  hold  release  frames  best  needed  outcome
@@ -26,7 +19,7 @@ Never formed: two squares
 END
 
 ring='M90 40h500v370h-500z M110 60v330h460v-330z'
-expect_report "$(shape 'ring and dot' "$ring M480 100h40v40h-40z" 0)" <<'END'
+expect_report "$pipe" "$(easy_shape 'ring and dot' "$ring M480 100h40v40h-40z")" <<'END'
 12 frames at 24 fps, 0.50 s
 
 shape         starts  first  forming  hold  release  frames  best  needed  outcome
@@ -35,7 +28,7 @@ ring and dot  0.00 s      0        6     6        0      12    0%      1%  never
 Never formed: ring and dot
 END
 
-expect_report "$(shape 'cut in two' 'M80 360h40v160h440v-160h40v200h-520z' 0)" <<'END'
+expect_report "$pipe" "$(easy_shape 'cut in two' 'M80 360h40v160h440v-160h40v200h-520z')" <<'END'
 12 frames at 24 fps, 0.50 s
 
 shape       starts  first  forming  hold  release  frames  best  needed  outcome
@@ -44,7 +37,7 @@ cut in two  0.00 s      0        6     6        0      12    0%      1%  never f
 Never formed: cut in two
 END
 
-expect_report "$(shape 'one outside' 'M60 340h80v80h-80z M700 40h40v40h-40z' 0)" <<'END'
+expect_report "$pipe" "$(easy_shape 'one outside' "$near M700 40h40v40h-40z")" <<'END'
 7 frames at 24 fps, 0.29 s
 
 shape        starts  first  forming  hold  release  frames  best  needed  outcome
@@ -53,8 +46,8 @@ one outside  0.00 s      0        1     6        0       7   24%      1%  formed
 Every shape formed.
 END
 
-expect_report \
-  "$(shape 'joined' 'M60 340h80v80h-80z M130 380h440v12h-440z M560 340h40v80h-40z' 0)" <<'END'
+post='M560 340h40v80h-40z'
+expect_report "$pipe" "$(easy_shape joined "$near M130 380h440v12h-440z $post")" <<'END'
 8 frames at 24 fps, 0.33 s
 
 shape   starts  first  forming  hold  release  frames  best  needed  outcome
@@ -63,8 +56,9 @@ joined  0.00 s      0        2     6        0       8   27%      1%  formed
 Every shape formed.
 END
 
-expect_report "$(shape 'square' 'M60 340h80v80h-80z' 0),
-  $(shape 'with a dot' 'M60 340h80v80h-80z M560 40h16v16h-16z' 0.25)" <<'END'
+expect_report "$pipe" \
+  "$(easy_shape square "$near")" \
+  "$(easy_shape 'with a dot' "$near M560 40h16v16h-16z" 0.25)" <<'END'
 25 frames at 24 fps, 1.04 s
 
 shape       starts  first  forming  hold  release  frames  best  needed  outcome
@@ -74,9 +68,8 @@ with a dot  0.29 s      7        6     6        6      18    0%      1%  never f
 Never formed: with a dot
 END
 
-square='M60 340h80v80h-80z'
 string='M130 384h440v4h-440z'
-expect_report "$(shape 'on a string' "$square $string M560 340h40v80h-40z" 0)" <<'END'
+expect_report "$pipe" "$(easy_shape 'on a string' "$near $string $post")" <<'END'
 12 frames at 24 fps, 0.50 s
 
 shape        starts  first  forming  hold  release  frames  best  needed  outcome
@@ -85,7 +78,7 @@ on a string  0.00 s      0        6     6        0      12    0%      1%  never 
 Never formed: on a string
 END
 
-expect_report "$(shape 'with a tail' "$square $string" 0)" <<'END'
+expect_report "$pipe" "$(easy_shape 'with a tail' "$near $string")" <<'END'
 8 frames at 24 fps, 0.33 s
 
 shape        starts  first  forming  hold  release  frames  best  needed  outcome

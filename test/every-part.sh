@@ -2,12 +2,12 @@
 # Makes four drawings that each have a small part far from the rest, at their real size. Each has
 # to form in time, and show that part in every frame of its hold.
 set -eu
+. "$(dirname "$0")/helpers.sh"
 
 # Takes the source, the outline, and a pixel in the small part.
 expect_shown() {
-  printf '{"source": {"x": %s, "y": %s}, "shapes": [
-    {"name": "drawing", "allowance": 10, "release": 0, "outline": "%s"}]}' \
-    "$1" "$2" "$3" > story.json
+  write_story "\"source\": {\"x\": $1, \"y\": $2}" \
+    "$(shape drawing "$3" '"allowance": 10, "release": 0')"
   "$PROGRAM" story.json clip | tee report
   grep -q '%  formed$' report
 
@@ -15,10 +15,7 @@ expect_shown() {
   test "$(wc -l < held)" -eq 36
   while IFS=, read -r frame _ _ likeness; do
     test "$likeness" -ge 70
-
-    # The room's blue is below 24, and solid smoke's is near 104.
-    picture=$(printf 'clip/frame-%05d.ppm' "$frame")
-    test "$(od -An -tu1 -N1 -j $((15 + 3 * (640 * $5 + $4) + 2)) "$picture")" -gt 70
+    expect_smoke "$frame" "$4" "$5"
   done < held
 }
 
@@ -26,9 +23,8 @@ moon='M260 80 A130 130 0 1 0 340 290 A120 120 0 0 1 260 80 Z'
 star='M500 80 L511 105 538 108 517 126 524 152 500 138 476 152 483 126 462 108 489 105 Z'
 expect_shown 110 440 "$moon $star" 500 120
 
-ship=$(awk -F'"' '/"outline"/ { print $4; exit }' "$(dirname "$0")/../examples/voyage.json")
 gull='M40 70q35 -35 60 0q25 -35 60 0q-35 -12 -60 22q-25 -34 -60 -22z'
-expect_shown 110 440 "$ship $gull" 100 78
+expect_shown 110 440 "$(voyage_ship) $gull" 100 78
 
 expect_shown 170 450 'M60 120h220v220h-220z M560 40h60v60h-60z' 590 70
 

@@ -1,6 +1,7 @@
 #!/bin/sh
 # A small square across the picture from the pipe forms, though a faint thread of smoke leads to it.
 set -eu
+. "$(dirname "$0")/helpers.sh"
 
 cat > story.json <<'END'
 {"source": {"x": 110, "y": 440},
@@ -17,8 +18,7 @@ cat > story.json <<'END'
 ]}
 END
 
-"$PROGRAM" story.json clip > report
-diff - report <<'END'
+expect_clip story.json <<'END'
 96 frames at 12 fps, 8.00 s
 
 shape       starts  first  forming  hold  release  frames  best  needed  outcome

@@ -1,6 +1,7 @@
 #!/bin/sh
 # A stray mark above the pipe gathers no smoke. The clip is just the one without it.
 set -eu
+. "$(dirname "$0")/helpers.sh"
 
 # Takes the source, an outline, the rest of the shape, and a mark.
 expect_left_out() {
@@ -12,8 +13,7 @@ expect_left_out() {
   diff -rq plain marked
 }
 
-ship=$(awk -F'"' '/"outline"/ { print $4; exit }' "$(dirname "$0")/../examples/voyage.json")
-expect_left_out 110 440 "$ship" '"name": "ship", "allowance": 8' 'M110 400h1v1h-1z'
+expect_left_out 110 440 "$(voyage_ship)" '"name": "ship", "allowance": 8' 'M110 400h1v1h-1z'
 
 expect_left_out 100 400 'M120 290h80v80h-80z' \
   '"name": "square", "allowance": 3, "hold": 0.25, "threshold": 50' 'M100 386h3v3h-3z'

@@ -1,8 +1,9 @@
 #!/bin/sh
 # Makes the README's example on a coarser grid, and checks the report against the files.
 set -eu
+. "$(dirname "$0")/helpers.sh"
 
-sed 's/"width": 640,/& "grid": 64, "fps": 12,/' "$(dirname "$0")/../examples/voyage.json" > story
+sed 's/"width": 640,/& "grid": 64, "fps": 12,/' "$examples/voyage.json" > story
 "$PROGRAM" story clip > report
 test "$(awk '/%  formed$/ { printf "%s ", $1 }' report)" = "ship whale "
 
