@@ -49,6 +49,13 @@ test "stray smoke counts in full, unless it's both faint and far" {
   expect with_stray_smoke(0.5, is_far: true) == 80
 }
 
+test "leaving out faint, far smoke never lowers a likeness" (levels: [u8; 20]) {
+  smoke = Field.of(10, 2, (x, y) => F32(levels[10 * y + x]) / 400.0)
+  shape = band(0, 4, 1.0)
+  target = Target { ..nearby(shape), far: band(6, 10, 1.0) }
+  expect measure(smoke, target, band(0, 10, 1.0)) >= in_full_view(smoke, shape)
+}
+
 test "a part's fullness goes by its own area, and not by the smoke around it" {
   shape = Field.of(10, 2, (x, _) => if x == 2 { 0.5 } else if x >= 3 { 1.0 } else { 0.0 })
   part = Part { cells: [2, 3, 12, 13], area: 3.0 }

@@ -2,6 +2,7 @@
 # empty folder.
 
 examples=$(dirname "$0")/../examples
+stories=$(dirname "$0")/stories
 
 # A pipe, and outlines for short stories. The pipe is in the near one, so that has smoke at once.
 # None gets to the far ones in time.

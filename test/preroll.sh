@@ -1,5 +1,5 @@
 #!/bin/sh
-# A pre-roll is played but not saved. It uses up allowance, and never a hold.
+# The reports and refusals of short stories with a pre-roll. It uses up allowance, and never a hold.
 set -eu
 . "$(dirname "$0")/helpers.sh"
 
@@ -78,15 +78,3 @@ expect_refused 'the clip needs at least 12 frames' \
   "$pipe"', "preroll": 0.25, "length": 0.25' "$(ship 0.5)"
 
 expect_refused '"preroll": must be from 0 seconds to a day' "$pipe"', "preroll": -1' "$(ship 0.5)"
-
-# With a pre-roll of 2 seconds, the voyage is the same clip less its first 48 frames.
-"$PROGRAM" "$examples/voyage.json" whole > /dev/null
-sed 's/"width": 640,/& "preroll": 2,/' "$examples/voyage.json" > story.json
-"$PROGRAM" story.json rest | grep -qx '327 frames at 24 fps, 13.63 s'
-test "$(ls rest/*.ppm | wc -l)" -eq 327
-for frame in $(seq 0 326); do
-  cmp "$(frame_path rest "$frame")" "$(frame_path whole $((frame + 48)))"
-done
-
-awk -F, -v OFS=, 'NR == 1; NR > 49 { $1 -= 48; print }' whole/likeness.csv > shifted.csv
-diff shifted.csv rest/likeness.csv
