@@ -86,3 +86,17 @@ with a tail  0.00 s      0        2     6        0       8   26%      1%  formed
 
 Every shape formed.
 END
+
+# Neither a sharp tip that touches a piece nor a string that stops just short of it makes one part.
+expect_report "$pipe" \
+  "$(easy_shape 'sharp tip' "$near M130 368L562 380L130 392z $post")" \
+  "$(easy_shape 'short string' "$near M130 384h428v4h-428z $post")" <<'END'
+24 frames at 24 fps, 1.00 s
+
+shape         starts  first  forming  hold  release  frames  best  needed  outcome
+sharp tip     0.00 s      0        6     6        0      12    0%      1%  never formed
+short string  0.50 s     12        6     6        0      12    0%      1%  never formed
+
+Never formed: sharp tip
+Never formed: short string
+END

@@ -46,15 +46,21 @@ expect_report() {
   expect_clip story.json
 }
 
+# Takes an exit code, a message, a story file and a folder.
+expect_failure() {
+  status=0
+  "$PROGRAM" "$3" "$4" > printed 2> errors || status=$?
+  test "$status" -eq "$1"
+  test "$(cat errors)" = "smoke: $2"
+  test ! -s printed
+}
+
 # Takes a message, and then what write_story does.
 expect_refused() {
   message=$1
   shift
   write_story "$@"
-  status=0
-  "$PROGRAM" story.json refused 2> errors || status=$?
-  test "$status" -eq 2
-  test "$(cat errors)" = "smoke: $message"
+  expect_failure 2 "$message" story.json refused
   test ! -e refused
 }
 

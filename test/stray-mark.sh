@@ -25,3 +25,13 @@ square  0.00 s      0       37     6        0      43   66%     50%  formed
 
 Every shape formed.
 END
+
+# A shape that's only a mark keeps it, and isn't refused.
+expect_report "$pipe" "$(shape mark 'M560 40h3v3h-3z' "$brief"', "release": 0')" <<'END'
+12 frames at 24 fps, 0.50 s
+
+shape  starts  first  forming  hold  release  frames  best  needed  outcome
+mark   0.00 s      0        6     6        0      12    0%     75%  never formed
+
+Never formed: mark
+END
