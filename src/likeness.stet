@@ -14,18 +14,18 @@ const faint_density: F32 = 0.3 * solid_density
 pub fn measure(density: Field, target: Target, in_view: Field) -> Percent {
   claim result <= overlap(density, target, in_view)
   claim every part in target.parts {
-    if not part.is_speck() { result <= fullness(density, target.shape, in_view, part) }
+    if not part.is_speck() { result <= fullness(density, target, in_view, part) }
   }
 
   // Nothing else holds a shape back.
   claim result == overlap(density, target, in_view) or any part in target.parts {
-    part.area >= 9.0 and result == fullness(density, target.shape, in_view, part)
+    part.area >= 9.0 and result == fullness(density, target, in_view, part)
   }
 
   var lowest = overlap(density, target, in_view)
   for part in target.parts {
     if not part.is_speck() {
-      lowest = min(lowest, fullness(density, target.shape, in_view, part))
+      lowest = min(lowest, fullness(density, target, in_view, part))
     }
   }
 
@@ -37,10 +37,10 @@ pub fn measure(density: Field, target: Target, in_view: Field) -> Percent {
 // `in_view` is the share of each cell that's in the picture, since smoke that nobody sees spoils
 // nothing.
 fn overlap(density: Field, target: Target, in_view: Field) -> Percent {
-  require density.cells.size == target.shape.cells.size, in_view.cells.size == density.cells.size
+  require density.cells.size == target.coverage.cells.size, in_view.cells.size == density.cells.size
 
   var both = 0.0, either = 0.0
-  for i, wanted in target.shape.cells {
+  for i, wanted in target.coverage.cells {
     if density.cells[i] < faint_density and target.far.cells[i] > 0.0 { continue }
     seen = smoke_seen(density, in_view, i)
     both += min(seen, wanted)
@@ -51,9 +51,12 @@ fn overlap(density: Field, target: Target, in_view: Field) -> Percent {
 }
 
 // Returns the share of the part's own area that's smoke, rounded down.
-pub fn fullness(density: Field, shape: Field, in_view: Field, part: Part) -> Percent {
+pub fn fullness(density: Field, target: Target, in_view: Field, part: Part) -> Percent {
   var both = 0.0
-  for i in part.cells { both += min(smoke_seen(density, in_view, i), shape.cells[i]) }
+  for i in part.cells {
+    both += min(smoke_seen(density, in_view, i), target.coverage.cells[i])
+  }
+
   percent(both, part.area)
 }
 

@@ -5,7 +5,7 @@ fn band(from: Int, to: Int, density: F32) -> Field {
 
 // No cell is far from it.
 fn nearby(shape: Field, shape_parts: [Part] = []) -> Target {
-  Target { shape, parts: shape_parts, far: Field.new(shape.width, shape.height) }
+  Target { coverage: shape, parts: shape_parts, far: Field.new(shape.width, shape.height) }
 }
 
 fn in_full_view(density: Field, shape: Field) -> Percent {
@@ -58,12 +58,13 @@ test "leaving out faint, far smoke never lowers a likeness" (levels: [u8; 20]) {
 
 test "a part's fullness goes by its own area, and not by the smoke around it" {
   shape = Field.of(10, 2, (x, _) => if x == 2 { 0.5 } else if x >= 3 { 1.0 } else { 0.0 })
+  target = nearby(shape)
   part = Part { cells: [2, 3, 12, 13], area: 3.0 }
   in_view = band(0, 10, 1.0)
-  expect fullness(band(0, 10, 9.0), shape, in_view, part) == 100
-  expect fullness(band(3, 10, 9.0), shape, in_view, part) == 66
-  expect fullness(band(0, 10, 0.125), shape, in_view, part) == 33
-  expect fullness(band(4, 10, 9.0), shape, in_view, part) == 0
+  expect fullness(band(0, 10, 9.0), target, in_view, part) == 100
+  expect fullness(band(3, 10, 9.0), target, in_view, part) == 66
+  expect fullness(band(0, 10, 0.125), target, in_view, part) == 33
+  expect fullness(band(4, 10, 9.0), target, in_view, part) == 0
 }
 
 // Measures a shape whose parts are six rows at the top and one at the bottom, which covers this

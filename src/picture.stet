@@ -15,16 +15,16 @@ const opacity: F32 = 1.2
 
 // `at` and `source` are in the grid's cells.
 fn color(cloud: Smoke, grid: Layout, source: Vec2, at: Vec2) -> Rgb {
-  length = F32(grid.resolution)
+  longer_side = F32(grid.resolution)
   here = smoke.to_fine(at)
   density = cloud.density.sample(here.x, here.y)
 
   // The light is above and to the left, so a wisp is bright where there's less smoke that way.
-  toward_light = smoke.to_fine(at - vec2(0.004, 0.006).scale(length))
+  toward_light = smoke.to_fine(at - vec2(0.004, 0.006).scale(longer_side))
   relief = density - cloud.density.sample(toward_light.x, toward_light.y)
   light = shading.saturate(0.55 + 0.15 * density + 0.35 * relief / (0.5 + density))
 
-  distance_squared = (at - source).length_squared() / (length * length)
+  distance_squared = (at - source).length_squared() / (longer_side * longer_side)
   warmth = 1.0 / (1.0 + 90.0 * distance_squared)
   spark = 1.0 / (1.0 + 14_000.0 * distance_squared)
   room = room_top.mix(room_floor, at.y / F32(grid.rows)) + ember * (0.09 * warmth)

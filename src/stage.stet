@@ -34,34 +34,31 @@ pub type Stage {
   pub readonly tale: Story,
   air: Air,
   smoke: Smoke,
-  target: Target,
   guide: Guide,
   in_view: Field,
   steps_taken: Int = 0,
   pub readonly frame: Int = 0,                        // the number of the latest
   pub readonly aim: ProofOnly<Size> = proof_only(0),  // the shape that the guide is for
 }
-  // The target and the guide have that shape's own outline and parts.
+  // The guide's target has that shape's own outline and parts.
   claim @aim < @tale.outlines.size
-    and identical(@target, Target.new(@tale.layout, @tale.outlines[@aim]))
-    and identical(@guide.shape, @target.shape)
-    and identical(@guide.parts, @target.parts)
+    and identical(@guide.target, Target.new(@tale.layout, @tale.outlines[@aim]))
   claim identical(@in_view, @tale.layout.in_view())
 
-fn guide_for(tale: Story, shape: Size, target: Target) -> Guide {
+// Here and below, `shape` is a shape's place in the story.
+fn guide_for(tale: Story, shape: Size) -> Guide {
+  target = Target.new(tale.layout, tale.outlines[shape])
   allowance_seconds = F32(tale.cues[shape].allowance) / F32(tale.fps)
-  Guide.new(target.shape, target.parts, F32(tale.layout.resolution), allowance_seconds)
+  Guide.new(target, F32(tale.layout.resolution), allowance_seconds)
 }
 
 pub fn Stage.new(tale: Story) -> Stage {
   (columns, rows) = (tale.layout.columns, tale.layout.rows)
-  target = Target.new(tale.layout, tale.outlines[0])
   Stage {
     tale,
     air: Air.new(columns, rows),
     smoke: Smoke.new(columns, rows),
-    guide: guide_for(tale, 0, target),
-    target,
+    guide: guide_for(tale, 0),
     in_view: tale.layout.in_view(),
   }
 }
@@ -69,7 +66,7 @@ pub fn Stage.new(tale: Story) -> Stage {
 fn Stage.steps_per_frame(self) -> Int { min_steps_per_second.ceil_div(@tale.fps) }
 fn Stage.step_seconds(self) -> F32 { 1.0 / F32(@tale.fps * @steps_per_frame()) }
 fn Stage.time(self) -> F32 { F32(@steps_taken) * @step_seconds() }
-fn Stage.length(self) -> F32 { F32(@tale.layout.resolution) }
+fn Stage.longer_side(self) -> F32 { F32(@tale.layout.resolution) }
 
 // Where the pipe is on the grid, at a time in the clip.
 fn pipe_at(tale: Story, time: F64) -> Vec2 {
@@ -78,15 +75,15 @@ fn pipe_at(tale: Story, time: F64) -> Vec2 {
 
 // The room's drafts are eddies that drift slowly upward. They follow this field's contours.
 fn Stage.drafts(self) -> Field {
-  length = @length()
+  longer_side = @longer_side()
   time = @time()
   seed = Int(@tale.seed)
   start = vec2(shading.random(2 * seed), shading.random(2 * seed + 1)) * 200.0
   Field.of(@tale.layout.columns, @tale.layout.rows, (x, y) => {
-    at = vec2(F32(x), F32(y)) / length
+    at = vec2(F32(x), F32(y)) / longer_side
     large = noise(start + at * 9.0 + vec2(0.3, 0.8) * time)
     small = noise(start + at * 23.0 + vec2(-0.9, 1.3) * time)
-    length * (large / 9.0 + 0.8 * small / 23.0)
+    longer_side * (large / 9.0 + 0.8 * small / 23.0)
   })
 }
 
@@ -108,7 +105,7 @@ fn Stage.puff(edit self, during: Interval) -> F32 {
   hunger = @guide.hunger(@smoke.amount())
   breath = 1.0 + 0.8 * (9.0 * @time()).sin()
   rate = idle_puff * (1.0 - 0.8 * @guide.grip) + full_puff * hunger * breath
-  radius = max(source_radius * (1.0 + hunger) * @length(), 1.0)
+  radius = max(source_radius * (1.0 + hunger) * @longer_side(), 1.0)
   spacing = 0.5 * F64(radius) / @tale.layout.cells_per_pixel()
   for each in @tale.source.puffs(during, spacing) {
     @smoke.puff(pipe_at(@tale, each.time), radius, rate * @step_seconds() * F32(each.share))
@@ -119,7 +116,7 @@ fn Stage.puff(edit self, during: Interval) -> F32 {
 
 // As the guide takes hold, its force takes the place of the smoke's own lift.
 fn Stage.forces(self, density: Field, source: Vec2, puff_radius: F32) -> Flow {
-  (length, grip) = (@length(), @guide.grip)
+  (longer_side, grip) = (@longer_side(), @guide.grip)
   wind = @air.wind()
   spin = air.confinement(wind)
   drafts = @drafts()
@@ -131,16 +128,16 @@ fn Stage.forces(self, density: Field, source: Vec2, puff_radius: F32) -> Flow {
     gust = gradient(drafts, x, y).perpendicular() * (draft * (1.0 - 0.55 * calm))
     eddies = spin.at(x, y) * (swirl * (1.0 - 0.8 * calm) * min(4.0 * thickness, 1.0))
     push = vec2(0.0, -lift) + (gust + @guide.force(x, y)) * thickness
-    push * length + eddies - wind.at(x, y) * (calm_drag * (0.2 * grip + 0.8 * calm))
+    push * longer_side + eddies - wind.at(x, y) * (calm_drag * (0.2 * grip + 0.8 * calm))
   })
 }
 
 fn Stage.move_smoke(edit self) {
-  (seconds, length) = (@step_seconds(), @length())
+  (seconds, longer_side) = (@step_seconds(), @longer_side())
   (columns, rows) = (@tale.layout.columns, @tale.layout.rows)
   wind = @air.wind()
   @smoke.carry(
-    Flow.of(columns, rows, (x, y) => wind.at(x, y) + @guide.drift(x, y) * length),
+    Flow.of(columns, rows, (x, y) => wind.at(x, y) + @guide.drift(x, y) * longer_side),
     seconds,
   )
 
@@ -178,9 +175,9 @@ fn Stage.step(edit self, phase: Phase, during: Interval) {
 pub spec fn Stage.fills_each_part(self, shape: Size, least: Percent) -> Bool {
   grid = @tale.layout
   shape < @tale.outlines.size and every part in Target.new(grid, @tale.outlines[shape]).parts {
-    filled = Target.new(grid, @tale.outlines[shape]).shape
+    target = Target.new(grid, @tale.outlines[shape])
     if part.area >= 9.0 {
-      likeness.fullness(@smoke.coarse(), filled, grid.in_view(), part) >= least
+      likeness.fullness(@smoke.coarse(), target, grid.in_view(), part) >= least
     }
   }
 }
@@ -189,7 +186,7 @@ pub spec fn Stage.fills_each_part(self, shape: Size, least: Percent) -> Bool {
 pub fn Stage.advance(edit self, shot: Shot) -> Percent {
   claim identical(@tale, old @tale) and @frame == shot.number
   claim @aim == if shot.starts_afresh() { shot.shape } else { old @aim }
-  claim result == likeness.measure(@smoke.coarse(), @target, @in_view)
+  claim result == likeness.measure(@smoke.coarse(), @guide.target, @in_view)
   claim @fills_each_part(@aim, result)
 
   // The guide only lets go in a release, and never tightens there.
@@ -225,15 +222,14 @@ pub fn Stage.advance(edit self, shot: Shot) -> Percent {
   }
 
   if shot.starts_afresh() {
-    @target = Target.new(@tale.layout, @tale.outlines[shot.shape])
-    @guide = guide_for(@tale, shot.shape, @target)
+    @guide = guide_for(@tale, shot.shape)
     @aim = proof_only(shot.shape)
   }
 
   @frame = shot.number
   (during, steps) = (Interval.of_frame(shot.number, @tale.fps), @steps_per_frame())
   for step in 0..steps { @step(shot.phase, during.piece(step, steps)) }
-  likeness.measure(@smoke.coarse(), @target, @in_view)
+  likeness.measure(@smoke.coarse(), @guide.target, @in_view)
 }
 
 fn Stage.ember(self) -> Vec2 { pipe_at(@tale, F64(@frame) / F64(@tale.fps)) }

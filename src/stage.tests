@@ -81,7 +81,7 @@ test "smoke forms a shape, keeps it, curls away, and forms the next" {
   _ = stage.play(0, :releasing, 48)
 
   // Here even faint, far smoke counts, since that's what it has curled away into.
-  nothing_far = Target { ..stage.target, far: Field.new(32, 32) }
+  nothing_far = Target { ..stage.guide.target, far: Field.new(32, 32) }
   expect likeness.measure(stage.smoke.coarse(), nothing_far, stage.in_view) < 30
   expect stage.play(1, :forming, 144) >= 60
 }
@@ -90,7 +90,7 @@ test "a shape has no smoke until some has had time to come from the source" {
   var stage = small_stage()
   _ = stage.play(0, :forming, 12)
   density = stage.smoke.coarse()
-  for i, share in stage.guide.shape.cells {
+  for i, share in stage.guide.target.coverage.cells {
     if share > 0.0 { expect density.cells[i] < 1.0e-6 }
   }
 }

@@ -8,9 +8,9 @@
 import shading { Vec2, noise, smoothstep, vec2 }
 import ./field { Field }
 import ./flow { gradient }
-import ./parts { Part }
 import ./poisson
 import ./sharing { Sharing }
+import ./target { Target }
 
 const pull_strength: F32 = 0.7  // toward the empty parts
 const wall_strength: F32 = 0.5  // toward the nearest part
@@ -26,12 +26,11 @@ const seconds_to_let_go: F32 = 0.3
 // `grip` and `focus` run from 0 to 1. The force comes on with the grip, and the drift comes later,
 // with the focus, so the smoke billows toward the shape before it settles there.
 pub type Guide {
-  pub readonly shape: Field,
-  pub readonly parts: List<Part>,
+  pub readonly target: Target,
   pub readonly grip: F32 = 0.0,
   pub readonly focus: F32 = 0.0,
   focus_seconds: F32,
-  length: F32,       // the picture's longer side, in cells
+  longer_side: F32,  // of the picture, in cells
   area: F32,         // of the shape, in cells
   distance: Field,   // from the shape, in cells
   need: Field,       // a potential that rises toward the empty parts
@@ -42,46 +41,40 @@ pub type Guide {
   claim 0.0 <= @grip <= 1.0
 
 // A short allowance hurries the focus.
-pub fn Guide.new(
-  take shape: Field,
-  take shape_parts: List<Part>,
-  length: F32,
-  allowance_seconds: F32,
-) -> Guide {
-  blank = Field.new(shape.width, shape.height)
-  distance = distances(shape)
+pub fn Guide.new(take target: Target, longer_side: F32, allowance_seconds: F32) -> Guide {
+  blank = Field.new(target.coverage.width, target.coverage.height)
+  distance = distances(target.coverage)
   Guide {
     focus_seconds: min(seconds_to_focus, 0.7 * allowance_seconds),
-    length,
-    area: shape.total(),
-    sharing: Sharing.new(shape_parts, distance),
+    longer_side,
+    area: target.coverage.total(),
+    sharing: Sharing.new(target.parts, distance),
     distance,
     need: blank,
     imbalance: blank,
     gap: blank,
-    shape,
-    parts: shape_parts,
+    target,
   }
 }
 
 // Returns each cell's distance from the shape: first along its column, and then by way of whichever
 // column is best. It has to be exact, since smoke would collect along the creases of a rough one.
-fn distances(shape: Field) -> Field {
-  far = F32(shape.width + shape.height)
-  along_column = Field.of(shape.width, shape.height, (x, y) => {
+fn distances(coverage: Field) -> Field {
+  far = F32(coverage.width + coverage.height)
+  along_column = Field.of(coverage.width, coverage.height, (x, y) => {
     var best = far
-    for row in 0..shape.height {
-      if shape.at(x, row) > 0.0 {
-        best = min(best, F32((row - y).abs()) + 1.0 - shape.at(x, row))
+    for row in 0..coverage.height {
+      if coverage.at(x, row) > 0.0 {
+        best = min(best, F32((row - y).abs()) + 1.0 - coverage.at(x, row))
       }
     }
 
     best
   })
 
-  Field.of(shape.width, shape.height, (x, y) => {
+  Field.of(coverage.width, coverage.height, (x, y) => {
     var best = far * far
-    for column in 0..shape.width {
+    for column in 0..coverage.width {
       best = min(best, vec2(F32(column - x), along_column.at(column, y)).length_squared())
     }
 
@@ -131,13 +124,13 @@ pub fn Guide.observe(edit self, density: Field, time: F32) {
   (width, height) = (density.width, density.height)
   seen = density.blurred()
   gap = Field.of(width, height, (x, y) => {
-    if @shape.at(x, y) == 0.0 { return -seen.at(x, y) }
-    @shape.at(x, y) * billows(vec2(F32(x), F32(y)) / @length, time) - seen.at(x, y)
+    if @target.coverage.at(x, y) == 0.0 { return -seen.at(x, y) }
+    @target.coverage.at(x, y) * billows(vec2(F32(x), F32(y)) / @longer_side, time) - seen.at(x, y)
   })
 
   @sharing.observe(density)
   empty = Field.of(width, height, (x, y) => {
-    max(gap.at(x, y) - 0.2 * @shape.at(x, y), 0.0) * @sharing.urgency.at(x, y)
+    max(gap.at(x, y) - 0.2 * @target.coverage.at(x, y), 0.0) * @sharing.urgency.at(x, y)
   })
 
   poisson.improve(edit @need, empty)
@@ -151,7 +144,7 @@ pub fn Guide.observe(edit self, density: Field, time: F32) {
 pub fn Guide.hunger(self, amount: F32) -> F32 {
   claim result.is_nan() or 0.0 <= result <= 1.0
 
-  lack = (1.05 * @area - amount) / (@length * @length)
+  lack = (1.05 * @area - amount) / (@longer_side * @longer_side)
   @grip * shading.saturate(lack / 0.03)
 }
 
@@ -160,12 +153,12 @@ pub fn Guide.surplus(self, amount: F32) -> F32 { @grip * smoothstep(1.05, 1.6, a
 
 // The same for the smoke around one part, which would blur its outline. It's 0 in the shape.
 pub inline fn Guide.halo(self, x: Int, y: Int) -> F32 {
-  @grip * @sharing.excess.at(x, y) * (1.0 - @shape.at(x, y))
+  @grip * @sharing.excess.at(x, y) * (1.0 - @target.coverage.at(x, y))
 }
 
 // This is 1 in the shape, and falls to 0 away from it.
 pub inline fn Guide.nearness(self, x: Int, y: Int) -> F32 {
-  1.0 - smoothstep(0.0, reach * @length, @distance.at(x, y))
+  1.0 - smoothstep(0.0, reach * @longer_side, @distance.at(x, y))
 }
 
 // How much to still the air, from 0 to 1, so that the shape can be read.
@@ -175,7 +168,7 @@ pub inline fn Guide.calm(self, x: Int, y: Int) -> F32 {
 
 // Points toward the empty parts. It's up to 1 long, and shrinks to nothing as they fill.
 inline fn Guide.pull(self, x: Int, y: Int) -> Vec2 {
-  slope = gradient(@need, x, y) * @length / @area
+  slope = gradient(@need, x, y) * @longer_side / @area
   slope / (slope.length() + 0.025)
 }
 
@@ -196,9 +189,9 @@ pub inline fn Guide.force(self, x: Int, y: Int) -> Vec2 {
 pub inline fn Guide.drift(self, x: Int, y: Int) -> Vec2 {
   spread = gradient(@imbalance, x, y) * (spread_rate * @nearness(x, y))
   sharpen = gradient(@gap, x, y) * sharpening
-  strayed = smoothstep(0.0, 0.05 * @length, @distance.at(x, y))
+  strayed = smoothstep(0.0, 0.05 * @longer_side, @distance.at(x, y))
   pull = @pull(x, y)
   gather = (pull + @inward(x, y, pull)) * (gather_speed * strayed)
   eased = smoothstep(0.0, 1.0, @focus)
-  ((spread + sharpen) / @length + gather) * (0.1 * @grip + 0.9 * eased * eased)
+  ((spread + sharpen) / @longer_side + gather) * (0.1 * @grip + 0.9 * eased * eased)
 }

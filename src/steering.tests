@@ -1,5 +1,6 @@
 import ./layout
 import ./outline
+import ./parts { Part }
 
 // Two separate squares, side by side.
 fn squares() -> Field {
@@ -11,7 +12,9 @@ fn square_from(left: Int) -> Part {
 }
 
 fn gripping() -> Guide {
-  var guide = Guide.new(squares(), [square_from(6), square_from(22)], 32.0, 8.0)
+  both = [square_from(6), square_from(22)]
+  var guide =
+    Guide.new(Target { coverage: squares(), parts: both, far: Field.new(32, 32) }, 32.0, 8.0)
   guide.tighten(4.0)
   guide
 }
@@ -54,7 +57,7 @@ test "an empty part draws smoke away from a full one, however small and far off 
   grid = layout.Layout.new(72, 72, 72)
   full = "M4 24h24v24H4z"
   drawn = outline.parse("{full} M{left} {top}h{side}v{side}h-{side}z")
-  var guide = Guide.new(grid.fill(drawn), parts.find(grid, drawn), 72.0, 8.0)
+  var guide = Guide.new(Target.new(grid, drawn), 72.0, 8.0)
   guide.tighten(4.0)
   for _ in 0..3 { guide.observe(grid.fill(outline.parse(full)), 0.0) }
 

@@ -9,7 +9,7 @@ import ./parts { Part }
 const far_distance: F32 = 0.12
 
 pub data Target {
-  shape: Field,  // how much of each cell it covers, from 0 to 1
+  coverage: Field,  // how much of each cell it covers, from 0 to 1
   parts: List<Part>,
   far: Field,  // 1 for a cell whose middle is more than `far_distance` from it, and otherwise 0
 }
@@ -22,7 +22,7 @@ pub fn Target.new(grid: Layout, drawn: Outline) -> Target {
 
   kept = parts.without_marks(parts.find(grid, drawn))
   samples = only_in(kept, grid.samples(drawn), grid)
-  Target { shape: samples.shrunk(samples_per_side), parts: kept, far: far_cells(grid, samples) }
+  Target { coverage: samples.shrunk(samples_per_side), parts: kept, far: far_cells(grid, samples) }
 }
 
 // Clears the samples that aren't in any of these parts.

@@ -28,7 +28,7 @@ test "a cell is far if it's over 12% of the longer side from the shape, give or 
       distance_to_edge(at, grid.to_grid(corners[i]), grid.to_grid(corners[(i + 1) % 4]))
     })
 
-    if target.shape.cells[cell] > 0.0 or distances.any(each => each < 4.3) {
+    if target.coverage.cells[cell] > 0.0 or distances.any(each => each < 4.3) {
       expect far == 0.0
     } else if distances.all(each => each > 5.3) {
       expect far == 1.0
@@ -49,7 +49,7 @@ test "a speck of one cell or more is kept, and anything less is left out" {
 
 test "a shape that's nothing but marks keeps them" {
   marks = target_of("M8 8h2v2H8z M101 101h3v3h-3z")
-  expect marks.parts.size == 2 and marks.shape.total() == 13.0 / 16.0
+  expect marks.parts.size == 2 and marks.coverage.total() == 13.0 / 16.0
 }
 
 test "a stray mark is left out of a shape that has a string too" {
