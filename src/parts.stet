@@ -2,7 +2,8 @@
 // only tied by thin strokes are a part each.
 import graph { UnionFind }
 import ./field { Field, around, distance_squared }
-import ./layout { Layout, samples_per_side }
+import ./fill { Samples, samples_per_side }
+import ./layout { Layout }
 import ./outline { Outline }
 import ./pieces
 
@@ -14,7 +15,7 @@ pub data Part { cells: List<Size>, area: F32 }
 pub fn Part.is_speck(self) -> Bool { @area < pieces.least_area }
 
 pub fn find(grid: Layout, drawn: Outline) -> List<Part> {
-  (filled, touched) = (grid.samples(drawn), grid.touched(drawn))
+  Samples { filled, touched } = fill.sample(grid, drawn)
   shape = filled.shrunk(samples_per_side)
   owners = pieces.find(filled, touched)
   groups = connected(shape, touched.shrunk(samples_per_side))

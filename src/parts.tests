@@ -66,7 +66,7 @@ test "a line that runs right through one of the fill's samples leaves only a spe
 test "each filled cell is in just one part" (loops: List<[(i8, i8); 3]>) {
   corners = loops.map(points => points.map(((x, y)) => "{F64(x) / 3.0} {F64(y) / 3.0}").join(" "))
   drawn = outline.parse("M0 0 " + corners.map(each => "M{each}z").join(" "))
-  shape = grid().fill(drawn)
+  shape = fill.coverage(grid(), drawn)
   found = find(grid(), drawn)
   filled = List.filled_by(shape.cells.size, cell => cell).filter(cell => shape.cells[cell] > 0.0)
   expect found.flat_map(part => part.cells).sorted() == filled
@@ -253,8 +253,10 @@ test "with no stroke, pieces that touch or are in neighboring cells are one part
   }
 
   drawn = outline.parse(pose.small(kind) + other)
-  expect find(grid(), drawn).map(part => part.cells)
-    == connected(grid().fill(drawn), grid().touched(drawn).shrunk(samples_per_side))
+  expect find(grid(), drawn).map(part => part.cells) == connected(
+    fill.coverage(grid(), drawn),
+    fill.sample(grid(), drawn).touched.shrunk(samples_per_side),
+  )
 }
 
 test "a corner that touches a slanting side or another corner is no stroke" {

@@ -2,7 +2,7 @@
 // a stroke is, so this works on the layout's samples, and lengths in the constants count those.
 import graph { UnionFind }
 import ./field { Field, around, distance_squared }
-import ./layout { samples_per_side }
+import ./fill { samples_per_side }
 
 // The grid is too coarse to be sure of filling less than this many cells.
 pub const least_area: F32 = 9.0

@@ -5,6 +5,7 @@
 import shading { Vec2, noise, smoothstep, vec2 }
 import ./air { Air }
 import ./field { Field }
+import ./fill
 import ./flow { Flow, gradient }
 import ./likeness
 import ./picture
@@ -43,7 +44,7 @@ pub type Stage {
   // The guide's target has that shape's own outline and parts.
   claim @aim < @tale.outlines.size
     and identical(@guide.target, Target.new(@tale.layout, @tale.outlines[@aim]))
-  claim identical(@in_view, @tale.layout.in_view())
+  claim identical(@in_view, fill.in_view(@tale.layout))
 
 // Here and below, `shape` is a shape's place in the story.
 fn guide_for(tale: Story, shape: Size) -> Guide {
@@ -59,7 +60,7 @@ pub fn Stage.new(tale: Story) -> Stage {
     air: Air.new(columns, rows),
     smoke: Smoke.new(columns, rows),
     guide: guide_for(tale, 0),
-    in_view: tale.layout.in_view(),
+    in_view: fill.in_view(tale.layout),
   }
 }
 
@@ -177,7 +178,7 @@ pub spec fn Stage.fills_each_part(self, shape: Size, least: Percent) -> Bool {
   shape < @tale.outlines.size and every part in Target.new(grid, @tale.outlines[shape]).parts {
     target = Target.new(grid, @tale.outlines[shape])
     if part.area >= 9.0 {
-      likeness.fullness(@smoke.coarse(), target, grid.in_view(), part) >= least
+      likeness.fullness(@smoke.coarse(), target, fill.in_view(grid), part) >= least
     }
   }
 }

@@ -1,3 +1,4 @@
+import ./fill
 import ./layout
 import ./outline
 import ./parts { Part }
@@ -59,7 +60,7 @@ test "an empty part draws smoke away from a full one, however small and far off 
   drawn = outline.parse("{full} M{left} {top}h{side}v{side}h-{side}z")
   var guide = Guide.new(Target.new(grid, drawn), 72.0, 8.0)
   guide.tighten(4.0)
-  for _ in 0..3 { guide.observe(grid.fill(outline.parse(full)), 0.0) }
+  for _ in 0..3 { guide.observe(fill.coverage(grid, outline.parse(full)), 0.0) }
 
   // This wisp is just to the right of the full part, which mustn't take it back.
   expect guide.force(33, 40).x > 0.0

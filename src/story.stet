@@ -1,6 +1,7 @@
 // Reads the animator's story file, and checks all of it before any frame is made.
 import json { Json }
 import vectors { vec2 }
+import ./fill
 import ./layout { Layout, Pixels, Resolution }
 import ./outline { Outline }
 import ./pipe { Pipe, Waypoint }
@@ -128,7 +129,7 @@ fn Shape.drawn(self, grid: Layout) -> Outline {
     fail Mistake { message: "the outline of {@name}, at character {e.offset + 1}: {e.message}" }
   }
 
-  if grid.fill(drawn).total() == 0.0 {
+  if fill.coverage(grid, drawn).total() == 0.0 {
     fail Mistake { message: "the outline of {@name} encloses too little of the picture" }
   }
 

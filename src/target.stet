@@ -1,7 +1,8 @@
 // An outline as it lies on the grid, which the smoke is steered toward and judged against.
 // It has no trace of a stray mark that's left out.
 import ./field { Field }
-import ./layout { Layout, samples_per_side }
+import ./fill { samples_per_side }
+import ./layout { Layout }
 import ./outline { Outline }
 import ./parts { Part }
 
@@ -21,7 +22,7 @@ pub fn Target.new(grid: Layout, drawn: Outline) -> Target {
   }
 
   kept = parts.without_marks(parts.find(grid, drawn))
-  samples = only_in(kept, grid.samples(drawn), grid)
+  samples = only_in(kept, fill.sample(grid, drawn).filled, grid)
   Target { coverage: samples.shrunk(samples_per_side), parts: kept, far: far_cells(grid, samples) }
 }
 
