@@ -3,8 +3,6 @@
 import graph { UnionFind }
 import ./field { Field, around, distance_squared }
 import ./fill { Samples, samples_per_side }
-import ./layout { Layout }
-import ./outline { Outline }
 import ./pieces
 
 // `cells` are places in the list of the filled shape's cells, and `area` is how much of them it
@@ -14,14 +12,12 @@ pub data Part { cells: List<Size>, area: F32 }
 // A shape can pass without such a part.
 pub fn Part.is_speck(self) -> Bool { @area < pieces.least_area }
 
-pub fn find(grid: Layout, drawn: Outline) -> List<Part> {
-  Samples { filled, touched } = fill.sample(grid, drawn)
-  shape = filled.shrunk(samples_per_side)
-  owners = pieces.find(filled, touched)
-  groups = connected(shape, touched.shrunk(samples_per_side))
-  groups
-    .flat_map(cells => split(cells, owners, grid.columns))
-    .map(cells => Part { area: cells.sum(cell => shape.cells[cell]), cells })
+pub fn find(samples: Samples) -> List<Part> {
+  coverage = samples.filled.shrunk(samples_per_side)
+  owners = pieces.find(samples.filled, samples.touched)
+  groups(coverage, samples.touched.shrunk(samples_per_side))
+    .flat_map(cells => split(cells, owners, coverage.width))
+    .map(cells => Part { area: cells.sum(cell => coverage.cells[cell]), cells })
 }
 
 // Leaves out stray marks, which are parts of less than a cell, unless the shape has nothing else.
@@ -32,17 +28,17 @@ pub fn without_marks(found: [Part]) -> List<Part> {
 
 // Groups the shape's cells. Those that share a side or a corner are together, so pieces that are
 // less than three cells apart may be too.
-fn connected(shape: Field, touched: Field) -> List<List<Size>> {
+fn groups(coverage: Field, touched: Field) -> List<List<Size>> {
   var joined = UnionFind.new()
   for cell, share in touched.cells {
     if share == 0.0 { continue }
-    for step in around(shape.width) {
+    for step in around(coverage.width) {
       if touched.cells[cell + step] > 0.0 { _ = joined.union(cell, cell + step) }
     }
   }
 
   var found = Map<Size, List<Size>>()
-  for cell, share in shape.cells {
+  for cell, share in coverage.cells {
     if share > 0.0 { found.get_or_insert(joined.find(cell), []).push(cell) }
   }
 

@@ -1,10 +1,14 @@
 import vectors { Vec2, vec2 }
+import ./layout { Layout }
+import ./outline
 
 // One cell is one pixel here.
 fn grid() -> Layout { Layout.new(40, 40, 40) }
 
+fn parts_of(path: Str) -> List<Part> { find(fill.sample(grid(), outline.parse(path))) }
+
 // The parts' areas, from the top.
-fn areas(path: Str) -> List<F32> { find(grid(), outline.parse(path)).map(part => part.area) }
+fn areas(path: Str) -> List<F32> { parts_of(path).map(part => part.area) }
 
 test "pieces that are three cells apart are separate parts, wherever they lie on the grid" {
   shift = F64(each(0..8)) / 8.0
@@ -67,7 +71,7 @@ test "each filled cell is in just one part" (loops: List<[(i8, i8); 3]>) {
   corners = loops.map(points => points.map(((x, y)) => "{F64(x) / 3.0} {F64(y) / 3.0}").join(" "))
   drawn = outline.parse("M0 0 " + corners.map(each => "M{each}z").join(" "))
   shape = fill.coverage(grid(), drawn)
-  found = find(grid(), drawn)
+  found = find(fill.sample(grid(), drawn))
   filled = List.filled_by(shape.cells.size, cell => cell).filter(cell => shape.cells[cell] > 0.0)
   expect found.flat_map(part => part.cells).sorted() == filled
   for part in found {
@@ -166,10 +170,10 @@ test "each bit of a thin stroke goes with the nearest piece" (
     + pose.box(9.0 - thin[1], -9.0, thin[1], 18.0)
     + pose.box(-9.0, 9.0 - thin[2], 18.0, thin[2])
     + pose.box(-9.0, -9.0, thin[3], 18.0)
-  found = find(grid(), outline.parse(squares.join("") + ring))
+  found = parts_of(squares.join("") + ring)
   expect found.size == 4
 
-  alone = squares.map(square => find(grid(), outline.parse(square))[0].cells)
+  alone = squares.map(square => parts_of(square)[0].cells)
   for own in alone {
     part = found.first_where(each => each.cells.has(own[0])) else panic("each cell is in a part")
     for cell in part.cells {
@@ -253,7 +257,7 @@ test "with no stroke, pieces that touch or are in neighboring cells are one part
   }
 
   drawn = outline.parse(pose.small(kind) + other)
-  expect find(grid(), drawn).map(part => part.cells) == connected(
+  expect find(fill.sample(grid(), drawn)).map(part => part.cells) == groups(
     fill.coverage(grid(), drawn),
     fill.sample(grid(), drawn).touched.shrunk(samples_per_side),
   )

@@ -17,13 +17,14 @@ pub data Target {
 
 pub fn Target.new(grid: Layout, drawn: Outline) -> Target {
   // Only a part of less than a cell is ever left out.
-  claim every part in parts.find(grid, drawn) {
+  claim every part in parts.find(fill.sample(grid, drawn)) {
     if part.area >= 1.0 { result.parts.has(part) }
   }
 
-  kept = parts.without_marks(parts.find(grid, drawn))
-  samples = only_in(kept, fill.sample(grid, drawn).filled, grid)
-  Target { coverage: samples.shrunk(samples_per_side), parts: kept, far: far_cells(grid, samples) }
+  samples = fill.sample(grid, drawn)
+  kept = parts.without_marks(parts.find(samples))
+  filled = only_in(kept, samples.filled, grid)
+  Target { coverage: filled.shrunk(samples_per_side), parts: kept, far: far_cells(grid, filled) }
 }
 
 // Clears the samples that aren't in any of these parts.
