@@ -1,5 +1,14 @@
 // Splits a shape into its parts. A part is what's connected inside the picture, but pieces that are
-// only tied by thin strokes are a part each.
+// only tied by thin strokes are a part each. Four words are used for the steps on the way:
+//
+// - A region is a connected patch of samples that are all thick or all thin. A long, thin one is a
+//   stroke.
+// - A piece is the regions that hold together without the help of a stroke.
+// - A group is the cells that are connected in any way, by strokes too.
+// - A part is a whole group, unless that has several large pieces. Then each of those makes a part,
+//   with the group's cells that are nearest to it.
+//
+// So a house and a kite on a string are two pieces, one group and two parts.
 import graph { UnionFind }
 import ./field { Field, around, distance_squared }
 import ./fill { Samples, samples_per_side }
@@ -14,7 +23,7 @@ pub fn Part.is_speck(self) -> Bool { @area < pieces.least_area }
 
 pub fn find(samples: Samples) -> List<Part> {
   coverage = samples.filled.shrunk(samples_per_side)
-  owners = pieces.find(samples.filled, samples.touched)
+  owners = pieces.find(samples)
   groups(coverage, samples.touched.shrunk(samples_per_side))
     .flat_map(cells => split(cells, owners, coverage.width))
     .map(cells => Part { area: cells.sum(cell => coverage.cells[cell]), cells })
