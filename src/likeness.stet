@@ -2,7 +2,7 @@
 import ./field { Field }
 import ./parts { Part }
 import ./target { Target }
-import ./timeline { Percent }
+import ./units { Percent }
 
 // Smoke this dense reads as solid. More doesn't make up for a gap somewhere else.
 const solid_density: F32 = 0.5

@@ -1,7 +1,7 @@
 // Writes the timing report. Its times and counts leave out the pre-roll.
 import unicode
-import ./story { FrameRate }
 import ./timeline { Outcome, Take, Timeline }
+import ./units { FrameRate }
 
 table describe(outcome: Outcome) -> Str {
   :formed       => "formed"

@@ -1,4 +1,5 @@
-import ./timeline { Cue, Percent }
+import ./cue { Cue }
+import ./units { Percent }
 
 fn clip_of(names: [Str], likenesses: [Percent]) -> Timeline {
   var clip =

@@ -1,6 +1,6 @@
 // Works out whether a story fits its times, before any frame is made. Nobody knows yet how soon a
 // shape will form, so each is taken to use its whole allowance.
-import ./timeline { Cue }
+import ./cue { Cue }
 
 // `ready` and `needed` are the least moment and the least length that would do.
 pub type Misfit = too_soon(name: Text, ready: Int) | too_short(needed: Int)

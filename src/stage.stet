@@ -14,7 +14,8 @@ import ./smoke { Smoke }
 import ./steering { Guide }
 import ./story { Story }
 import ./target { Target }
-import ./timeline { Percent, Phase, Shot }
+import ./timeline { Phase, Shot }
+import ./units { Percent }
 
 const min_steps_per_second = 72
 

@@ -1,8 +1,9 @@
 import vectors
+import ./cue { Cue }
 import ./layout
 import ./outline
 import ./pipe { Pipe, Waypoint }
-import ./story { FrameRate }
+import ./units { FrameRate }
 
 // A small, coarse story. Neither shape is above the source, or overlaps the other.
 const small_file = `
@@ -198,7 +199,7 @@ test "odd pictures, sources and shapes leave the smoke finite" (
     fps: 72,
     seed,
     source: resting_at(vectors.vec2(F64(width * across), F64(height * down)) / 255.0),
-    cues: [timeline.Cue { name: "", threshold: 75, allowance: 1, hold: 1, release: 0 }],
+    cues: [Cue { name: "", threshold: 75, allowance: 1, hold: 1, release: 0 }],
     outlines: [outline.parse("M0 0h{size}v{size}z")],
   }
 

@@ -1,14 +1,14 @@
 // Reads the animator's story file, and checks all of it before any frame is made.
 import json { Json }
 import vectors { vec2 }
+import ./cue { Cue }
 import ./fill
 import ./layout { Layout, Pixels, Resolution }
 import ./outline { Outline }
 import ./pipe { Pipe, Waypoint }
 import ./schedule { Misfit }
-import ./timeline { Cue, FrameCount, Percent }
+import ./units { FrameRate }
 
-pub type FrameRate = Int where 1 <= it <= 1000
 type Threshold = Int where 1 <= it <= 100
 type Seconds = F64 where 0.0 < it <= 86_400.0, "must be above 0 seconds, and at most a day"
 type SecondsOrZero = F64 where 0.0 <= it <= 86_400.0, "must be from 0 seconds to a day"

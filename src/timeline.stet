@@ -1,21 +1,9 @@
 // Decides what each frame of the clip is for. It knows nothing of smoke: it's only told how well
 // each finished frame matched its shape. The clip starts at frame 0, so a pre-roll's frames have
 // negative numbers.
+import ./cue { Cue }
 import ./schedule
-
-pub type Percent = Int where 0 <= it <= 100
-pub type FrameCount = Int where 1 <= it <= 1 << 56  // as far as a Size goes
-pub type FrameNumber = Int where -(1 << 56) <= it <= 1 << 56
-
-// What the animator asked of one shape. Its times are in frames.
-pub data Cue {
-  name: Text,
-  threshold: Percent,
-  allowance: FrameCount,
-  hold: FrameCount,
-  release: Size,
-  moment: Size? = none,  // the frame from which it has to be held
-}
+import ./units { FrameNumber, Percent }
 
 pub type Phase = waiting | forming | holding | releasing
 pub type Outcome = formed | formed_late | never_formed
