@@ -1,6 +1,7 @@
 // Writes the timing report. Its times and counts leave out the pre-roll.
 import unicode
-import ./timeline { Outcome, Take, Timeline }
+import ./takes { Outcome, Take }
+import ./timeline { Timeline }
 import ./units { FrameRate }
 
 table describe(outcome: Outcome) -> Str {

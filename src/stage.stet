@@ -10,11 +10,11 @@ import ./flow { Flow, gradient }
 import ./likeness
 import ./picture
 import ./pipe { Interval }
+import ./shot { Phase, Shot }
 import ./smoke { Smoke }
 import ./steering { Guide }
 import ./story { Story }
 import ./target { Target }
-import ./timeline { Phase, Shot }
 import ./units { Percent }
 
 const min_steps_per_second = 72

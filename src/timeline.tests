@@ -1,3 +1,6 @@
+import ./shot { Phase }
+import ./takes { Outcome }
+
 const ship = Cue { name: "ship", threshold: 80, allowance: 3, hold: 2, release: 1 }
 
 // Plays a whole clip, whose frames have these likenesses and then 0.
