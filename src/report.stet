@@ -1,8 +1,17 @@
 // Writes the timing report. Its times and counts leave out the pre-roll.
 import unicode
+import ./shot { Phase }
 import ./takes { Outcome, Take }
 import ./timeline { Timeline }
 import ./units { FrameRate }
+
+// A phase has the same name in the table and in the log.
+table label(phase: Phase) -> Str {
+  :waiting   => "wait"
+  :forming   => "forming"
+  :holding   => "hold"
+  :releasing => "release"
+}
 
 table describe(outcome: Outcome) -> Str {
   :formed       => "formed"
@@ -32,37 +41,28 @@ spec fn ever_passed(each: Take) -> Bool {
 
 fn seconds(frames: Int, fps: FrameRate) -> Text { "{(F64(frames) / F64(fps)).to_fixed(2)} s" }
 
-// Only a story that has a moment gets this column.
-const wait_column = 3
-
 fn shape_table(takes: [Take], fps: FrameRate) -> Text {
-  var rows: List<List<Text>> = [
-    [
-      "shape", "starts", "first", "wait", "forming", "hold", "release", "frames", "best", "needed",
-      "outcome",
-    ],
-  ]
-  var first = 0
+  // Only a story that has a moment gets a column for the wait.
+  has_moment = takes.any(each => each.cue.moment is not none)
+  phases = Phase.all.filter(phase => has_moment or phase != :waiting)
+
+  var headings: List<Text> = ["shape", "starts", "first"]
+  for phase in phases { headings.push(label(phase)) }
+  headings.append(["frames", "best", "needed", "outcome"])
+
+  var rows: List<List<Text>> = [headings], first = 0
   for each in takes {
-    rows.push([
-      each.cue.name,
-      seconds(first, fps),
-      "{first}",
-      "{each.saved(:waiting).size}",
-      "{each.saved(:forming).size}",
-      "{each.saved(:holding).size}",
-      "{each.saved(:releasing).size}",
+    var row: List<Text> = [each.cue.name, seconds(first, fps), "{first}"]
+    for phase in phases { row.push("{each.saved(phase).size}") }
+    row.append([
       "{each.saved_count()}",
       "{each.best()}%",
       "{each.cue.threshold}%",
       describe(each.outcome()),
     ])
 
+    rows.push(row)
     first += each.saved_count()
-  }
-
-  if takes.all(each => each.cue.moment is none) {
-    for edit row in rows { _ = row.remove(wait_column) }
   }
 
   // The columns between the name and the outcome are numbers.
@@ -100,14 +100,9 @@ pub fn timing(clip: Timeline, fps: FrameRate) -> Text {
 pub fn likeness_log(clip: Timeline) -> Text {
   var text = "frame,shape,phase,likeness\n", frame = 0
   for index, each in clip.takes {
-    for (phase, likenesses) in [
-      ("wait", each.saved(:waiting)),
-      ("forming", each.saved(:forming)),
-      ("hold", each.saved(:holding)),
-      ("release", each.saved(:releasing)),
-    ] {
-      for likeness in likenesses {
-        text.add("{frame},{index + 1},{phase},{likeness}\n")
+    for phase in Phase.all {
+      for likeness in each.saved(phase) {
+        text.add("{frame},{index + 1},{label(phase)},{likeness}\n")
         frame += 1
       }
     }
