@@ -1,11 +1,10 @@
+import ./clips { play }
 import ./cue { Cue }
 import ./units { Percent }
 
 fn clip_of(names: [Str], likenesses: [Percent]) -> Timeline {
-  var clip =
-    Timeline.new(names.map(name => Cue { name, threshold: 80, allowance: 2, hold: 1, release: 1 }))
-  while clip.next_shot() is some(shot) { clip.record(likenesses.get(shot.number) else 0) }
-  clip
+  cues = names.map(name => Cue { name, threshold: 80, allowance: 2, hold: 1, release: 1 })
+  play(cues, likenesses).0
 }
 
 test "the report has a row for each shape, and names each that never formed" {
@@ -31,8 +30,7 @@ test "the report says so if every shape formed" {
 
 test "the first line writes the clip's length as the table does, with no comma" {
   cue = Cue { name: "far", threshold: 1, allowance: 1, hold: 1, release: 1198 }
-  var clip = Timeline.new([cue])
-  while clip.next_shot() is not none { clip.record(0) }
+  (clip, _) = play([cue], [])
   expect timing(clip, 1000) == """
     1200 frames at 1000 fps, 1.20 s
 
@@ -48,8 +46,7 @@ type ClipLength = Int where 1 <= it <= 1200
 
 test "the first line agrees with the number of frames that were saved" (length: ClipLength) {
   cue = Cue { name: "far", threshold: 1, allowance: 1, hold: 1, release: 0 }
-  var clip = Timeline.new([cue], length, 1)
-  while clip.next_shot() is not none { clip.record(0) }
+  (clip, _) = play([cue], [], length, preroll: 1)
   expect timing(clip, 1).lines()[0]
     == length.with_noun("frame").replace(",", "") + " at 1 fps, {length}.00 s"
 }
@@ -109,10 +106,8 @@ test "the table, the last lines and the log all tell the same story" (
 
 fn clip_with_wait() -> Timeline {
   ship = Cue { name: "ship", threshold: 80, allowance: 2, hold: 1, release: 1 }
-  var clip = Timeline.new([ship, Cue { ..ship, name: "whale", moment: 7 }], 10)
-  likenesses: List<Percent> = [85, 90, 30, 99, 12, 80, 81, 82, 20, 10]
-  for likeness in likenesses { clip.record(likeness) }
-  clip
+  whale = Cue { ..ship, name: "whale", moment: 7 }
+  play([ship, whale], [85, 90, 30, 99, 12, 80, 81, 82, 20, 10], length: 10).0
 }
 
 test "the log gives a wait's frames to the shape that's waiting" {
@@ -135,9 +130,7 @@ test "with a moment, the table has a wait column, and gives the frames that were
 
 fn clip_with_preroll(preroll: Size, moment: Size?, likenesses: [Percent]) -> Timeline {
   ship = Cue { name: "ship", threshold: 80, allowance: 3, hold: 1, release: 1 }
-  var clip = Timeline.new([Cue { ..ship, moment }, Cue { ..ship, name: "whale" }], none, preroll)
-  while clip.next_shot() is some(shot) { clip.record(likenesses.get(preroll + shot.number) else 0) }
-  clip
+  play([Cue { ..ship, moment }, Cue { ..ship, name: "whale" }], likenesses, none, preroll).0
 }
 
 test "the counts and the log leave out the pre-roll, but the best and the outcome don't" {

@@ -1,23 +1,8 @@
+import ./clips { play }
 import ./shot { Phase }
 import ./takes { Outcome }
 
 const ship = Cue { name: "ship", threshold: 80, allowance: 3, hold: 2, release: 1 }
-
-// Plays a whole clip, whose frames have these likenesses and then 0.
-fn play(
-  cues: [Cue],
-  likenesses: [Percent],
-  length: Size? = none,
-  preroll: Size = 0,
-) -> (Timeline, List<Shot>) {
-  var timeline = Timeline.new(cues, length, preroll), shots = List<Shot>()
-  while timeline.next_shot() is some(shot) {
-    shots.push(shot)
-    timeline.record(likenesses.get(preroll + shot.number) else 0)
-  }
-
-  (timeline, shots)
-}
 
 // Returns the first letter of each frame's phase, and the outcome.
 fn play_ship(likenesses: [Percent]) -> (Text, Outcome) {
@@ -132,9 +117,9 @@ test "the shots match a plain reading of the spec" (small: List<SmallCue>, seen:
   expect timeline.length() == expected.size
 }
 
-// Lays out a clip by the tickets' words, from the start of its pre-roll. A release that would run
-// on too long is taken back again. Fails with the first misfit, if more than a release would have
-// to go.
+// Lays out a clip by the rules in README.md's "Fitting a shot", from the start of its pre-roll. A
+// release that would run on too long is taken back again. Fails with the first misfit, if more than
+// a release would have to go.
 fn plain_shots(cues: [Cue], length: Size?, preroll: Size, seen: [Percent]) -> List<Shot> {
   var shots = List<Shot>()
   for shape, cue in cues {
@@ -183,7 +168,7 @@ fn add_shot(edit shots: List<Shot>, shape: Size, phase: Phase) {
 type Slack = Int where 0 <= it <= 12
 data TimedCue { allowance: Few, hold: Few, release: Few, slack: Slack? }
 
-test "moments, a length and a pre-roll match a plain reading of the tickets" (
+test "moments, a length and a pre-roll match a plain reading of the README" (
   timed: [TimedCue; 4],
   count: Few,
   slack: Slack?,
