@@ -2,14 +2,39 @@
 import file_details
 import sim
 import server/scenarios { CommandResult, read_file, read_file_bytes, run_command, write_file }
+import ./drafts { Draft, Place, Shape, resting }
+
+const ship = Shape {
+  name: "ship",
+  outline: "M9 1h5v5H9z",
+  allowance: 0.03,
+  hold: 0.01,
+  release: 0.01,
+}
+
+const whale = Shape {
+  name: "whale",
+  outline: "M1 1h5v3H1z",
+  allowance: 0.01,
+  hold: 0.01,
+  release: 0.0,
+}
 
 // Neither shape has time to form.
-const hurried = `
-  {"width": 16, "height": 12, "grid": 16, "fps": 72, "source": {"x": 2, "y": 11}, "shapes": [
-    {"name": "ship", "outline": "M9 1h5v5H9z", "allowance": 0.03, "hold": 0.01, "release": 0.01},
-    {"name": "whale", "outline": "M1 1h5v3H1z", "allowance": 0.01, "hold": 0.01, "release": 0}
-  ]}
-  `
+const hurried = Draft {
+  width: 16,
+  height: 12,
+  grid: 16,
+  fps: 72,
+  source: resting(2.0, 11.0),
+  shapes: [ship, whale],
+}
+
+// The same, with only a frame of forming and a frame of hold for each shape.
+const brief = Draft { ..hurried, shapes: [Shape { ..ship, allowance: 0.01, release: 0.0 }, whale] }
+
+// A source that gives either story other frames.
+const elsewhere = resting(9.0, 11.0)
 
 const hurried_report = """
   6 frames at 72 fps, 0.08 s
@@ -24,8 +49,15 @@ const hurried_report = """
   """
 
 fn with_tool(scene: fn()) {
-  scenarios.run(main, autostart: false, files: [("hurried", hurried), ("empty", `{}`)], scene)
+  scenarios.run(
+    main,
+    autostart: false,
+    files: [("hurried", hurried.text()), ("empty", `{}`)],
+    scene,
+  )
 }
+
+fn write_story(path: Str, draft: Draft) { write_file(path, draft.text()) }
 
 fn has_frame(number: Int) -> Bool { read_file_bytes("clip/frame-0000{number}.ppm") is not none }
 
@@ -56,7 +88,7 @@ test "a folder that can't be made exits with 1" with scenarios {
 test "a new clip replaces all of a longer one, and nothing else" with scenarios {
   others = ["clip/notes.txt", "clip/frame-7.ppm", "clip/frame-00007.png", "clip/00007"]
   with_tool(() => {
-    write_file("longer", hurried.replace("0.03", "0.06"))
+    write_story("longer", Draft { ..hurried, shapes: [Shape { ..ship, allowance: 0.06 }, whale] })
     expect run_command("longer clip").exit_code == 0 and has_frame(7)
     for path in others { write_file(path, "mine") }
 
@@ -78,10 +110,10 @@ test "a new clip removes the frame that an interrupted run was saving" with scen
 test "the story file is never replaced" with scenarios {
   with_tool(() => {
     path = each("clip/report.txt", "clip/likeness.csv", "clip/frame-00009.ppm")
-    write_file(path, hurried)
+    write_story(path, hurried)
     expect run_command("{path} clip")
       == CommandResult { exit_code: 2, stderr: "smoke: the clip would replace the story file\n" }
-    expect read_file(path) == hurried
+    expect read_file(path) == hurried.text()
   })
 }
 
@@ -101,7 +133,7 @@ test "a link that has a frame's name is replaced, and what it leads to isn't" wi
 test "a run that fills the disk leaves no report" with scenarios {
   with_tool(() => {
     expect run_command("hurried clip").exit_code == 0
-    write_file("larger", hurried.replace(`"height": 12`, `"height": 16`))
+    write_story("larger", Draft { ..hurried, height: 16 })
     scenarios.main_host().edit_disk(disk => { disk.free_bytes = 0 })
     expect run_command("larger clip").exit_code == 1
     expect read_file("clip/report.txt") is none
@@ -123,8 +155,7 @@ fn folder_now(name: Str = "clip") -> List<(Text, List<u8>)> {
 test "whatever fails, a folder with a report has just that report's clip" with scenarios {
   set_time_limit(120s)
   with_tool(() => {
-    brief = hurried.replace("0.03", "0.01").replace(`"release": 0.01`, `"release": 0`)
-    write_file("shorter", brief.replace(`"x": 2`, `"x": 9`))
+    write_story("shorter", Draft { ..brief, source: elsewhere })
     expect run_command("shorter clip").exit_code == 0
     shorter = folder_now()
     expect run_command("hurried clip").exit_code == 0
@@ -148,8 +179,7 @@ test "whatever fails, a folder with a report has just that report's clip" with s
 test "wherever a run is killed, a shorter clip leaves nothing of it" with scenarios {
   set_time_limit(120s)
   with_tool(() => {
-    brief = hurried.replace("0.03", "0.01").replace(`"release": 0.01`, `"release": 0`)
-    write_file("shorter", brief)
+    write_story("shorter", brief)
     expect run_command("shorter expected").exit_code == 0
 
     operation = each(1..=120)
@@ -167,9 +197,8 @@ test "wherever a run is killed, a shorter clip leaves nothing of it" with scenar
 
 test "two runs never mix their frames in one folder" with scenarios {
   with_tool(() => {
-    brief = hurried.replace("0.03", "0.01").replace(`"release": 0.01`, `"release": 0`)
-    write_file("first", brief)
-    write_file("second", brief.replace(`"x": 2`, `"x": 9`))
+    write_story("first", brief)
+    write_story("second", Draft { ..brief, source: elsewhere })
     scenarios.check_concurrent("first clip", "second clip", busy: ["another run is using"])
   })
 }
@@ -180,7 +209,7 @@ fn move_folder() {
 
 test "a run whose folder is moved aside keeps out of the one that takes its name" with scenarios {
   with_tool(() => {
-    write_file("other", hurried.replace(`"x": 2`, `"x": 9`))
+    write_story("other", Draft { ..hurried, source: elsewhere })
     expect run_command("other expected").exit_code == 0
     _ = sim.pause_at_file_operation(
       30,
@@ -200,8 +229,7 @@ test "a run whose folder is moved aside keeps out of the one that takes its name
 test "whenever its folder is moved, a run leaves its whole clip in one place" with scenarios {
   set_time_limit(120s)
   with_tool(() => {
-    brief = hurried.replace("0.03", "0.01").replace(`"release": 0.01`, `"release": 0`)
-    write_file("brief", brief)
+    write_story("brief", brief)
     expect run_command("brief expected").exit_code == 0
     write_file("clip/frame-00009.ppm", "from an earlier clip")
 
@@ -337,47 +365,57 @@ test "a shape with a part that stays empty never forms" with scenarios {
 }
 
 // Runs a story, and returns its frames.
-fn frames_of(text: Str) -> List<List<u8>> {
-  write_file("story", text)
+fn frames_of(draft: Draft) -> List<List<u8>> {
+  write_story("story", draft)
   expect run_command("story clip").exit_code == 0
   folder_now().filter(((name, _)) => name.ends_with(".ppm")).map(((_, bytes)) => bytes)
 }
 
-// The pipe is in the shape, so any frame of forming passes. A frame is a tenth of a second.
-fn near_pipe(times: Str, settings: Str = "") -> Text {
-  `{"width": 16, "height": 16, "grid": 16, "fps": 10, "source": {"x": 8, "y": 12}, `
-    + settings
-    + `"shapes": [{"name": "box", "outline": "M4 7h8v8H4z", "threshold": 1, `
-    + times
-    + `}]}`
+// The pipe is in this shape, so any frame of forming passes. A frame is a tenth of a second.
+const box = Shape { name: "box", outline: "M4 7h8v8H4z", threshold: 1, allowance: 0.1 }
+
+fn near_pipe(shapes: [Shape], length: F64? = none, preroll: F64? = none) -> Draft {
+  Draft {
+    width: 16,
+    height: 16,
+    grid: 16,
+    fps: 10,
+    length,
+    preroll,
+    source: resting(8.0, 12.0),
+    shapes,
+  }
 }
+
+fn tenths(count: Int) -> F64 { F64(count) / 10.0 }
 
 test "a last release that's cut or stretched looks as if it had been asked for" with scenarios {
   run_as_written()
   with_tool(() => {
     (length, release) = each((3, 0), (4, 1), (9, 6))
-    times = `"allowance": 0.1, "hold": 0.2, "release": 0.`
-    fitted = frames_of(near_pipe(times + "3", `"length": 0.` + "{length}, "))
-    expect fitted.size == length and fitted == frames_of(near_pipe(times + "{release}"))
+    shape = Shape { ..box, hold: 0.2, release: 0.3 }
+    fitted = frames_of(near_pipe([shape], length: tenths(length)))
+    asked = frames_of(near_pipe([Shape { ..shape, release: tenths(release) }]))
+    expect fitted.size == length and fitted == asked
   })
 }
 
 test "a longer hold looks as if it had been asked for" with scenarios {
   run_as_written()
   with_tool(() => {
-    times = `"allowance": 0.5, "release": 0.2, `
-    early = frames_of(near_pipe(times + `"hold": 0.2, "at": 0.5`))
-    expect early.size == 9 and early == frames_of(near_pipe(times + `"hold": 0.6`))
+    shape = Shape { ..box, allowance: 0.5, release: 0.2 }
+    early = frames_of(near_pipe([Shape { ..shape, hold: 0.2, at: 0.5 }]))
+    expect early.size == 9 and early == frames_of(near_pipe([Shape { ..shape, hold: 0.6 }]))
   })
 }
 
 test "a release that a moment cuts looks as if it had been asked for" with scenarios {
   run_as_written()
   with_tool(() => {
-    first = `"allowance": 0.1, "hold": 0.2, "release": `
-    second = `}, {"name": "bar", "outline": "M1 1h9v2H1z", "allowance": 0.2, "hold": 0.1`
-    cut = frames_of(near_pipe(first + "9" + second + `, "at": 0.6`))
-    expect cut == frames_of(near_pipe(first + "0.1" + second))
+    first = Shape { ..box, hold: 0.2, release: 9.0 }
+    second = Shape { name: "bar", outline: "M1 1h9v2H1z", allowance: 0.2, hold: 0.1 }
+    cut = frames_of(near_pipe([first, Shape { ..second, at: 0.6 }]))
+    expect cut == frames_of(near_pipe([Shape { ..first, release: 0.1 }, second]))
   })
 }
 
@@ -386,7 +424,7 @@ test "a story that doesn't fit exits with 2, and leaves an earlier clip alone" w
   with_tool(() => {
     expect run_command("hurried clip").exit_code == 0
     earlier = folder_now()
-    write_file("story", near_pipe(`"allowance": 0.5, "at": 0.4`))
+    write_story("story", near_pipe([Shape { ..box, allowance: 0.5, at: 0.4 }]))
     expect run_command("story clip")
       == CommandResult { exit_code: 2, stderr: "smoke: box can't be ready before frame 5\n" }
     expect folder_now() == earlier
@@ -396,10 +434,11 @@ test "a story that doesn't fit exits with 2, and leaves an earlier clip alone" w
 test "a pre-roll's frames are played as usual, and only the rest are saved" with scenarios {
   run_as_written()
   with_tool(() => {
-    times = `"allowance": 0.3, "hold": 0.2, "release": 0.1, "at": 0.`
-    whole = frames_of(near_pipe(times + "5"))
+    shape = Shape { ..box, allowance: 0.3, hold: 0.2, release: 0.1, at: 0.5 }
+    whole = frames_of(near_pipe([shape]))
     preroll = each(0..=5)
-    rest = frames_of(near_pipe(times + "{5 - preroll}", `"preroll": 0.` + "{preroll}, "))
+    sooner = Shape { ..shape, at: tenths(5 - preroll) }
+    rest = frames_of(near_pipe([sooner], preroll: tenths(preroll)))
     expect whole.size == 8 and rest == whole[preroll..]
     for number in 0..9 { expect has_frame(number) == (number < rest.size) }
   })
@@ -408,27 +447,26 @@ test "a pre-roll's frames are played as usual, and only the rest are saved" with
 test "a shape that forms in the pre-roll still has its whole hold in the clip" with scenarios {
   run_as_written()
   with_tool(() => {
-    times = `"allowance": 0.3, "release": 0.1, "hold": 0.`
-    shown = frames_of(near_pipe(times + "2", `"preroll": 0.7, `))
+    shape = Shape { ..box, allowance: 0.3, hold: 0.2, release: 0.1 }
+    shown = frames_of(near_pipe([shape], preroll: 0.7))
     expect read_file("clip/likeness.csv")?.count(",hold,") == 2
-    expect shown.size == 3 and shown == frames_of(near_pipe(times + "8"))[7..]
+    expect shown.size == 3 and shown == frames_of(near_pipe([Shape { ..shape, hold: 0.8 }]))[7..]
   })
+}
+
+// The pipe leaves the box at `start`, and stops a quarter of a second later. With a frame of an
+// eighth of a second, those times are exact.
+fn leaving_box(start: F64, hold: F64, preroll: F64? = none) -> Draft {
+  way = [Place { at: start, x: 8.0, y: 12.0 }, Place { at: start + 0.25, x: 2.0, y: 14.0 }]
+  shape = Shape { ..box, hold, release: 0.0 }
+  Draft { ..near_pipe([shape], preroll: preroll), fps: 8, source: :moving(way) }
 }
 
 test "the pipe rests through the pre-roll, and its times count from frame 0" with scenarios {
   run_as_written()
   with_tool(() => {
-    times = `"allowance": 0.1, "hold": 1.6, "release": 0`
-    place = `{"x": 8, "y": 12}`
-    way = `[{"at": FROM, "x": 8, "y": 12}, {"at": TO, "x": 2, "y": 14}]`
-    story = near_pipe(times).replace(`"fps": 10`, `"fps": 8`)
-    whole = frames_of(story.replace(place, way.replace("FROM", "1.25").replace("TO", "1.5")))
-    rest = frames_of(
-      near_pipe(times.replace("1.6", "0.5"), `"preroll": 1.25, `)
-        .replace(`"fps": 10`, `"fps": 8`)
-        .replace(place, way.replace("FROM", "0").replace("TO", "0.25"))
-    )
-
+    whole = frames_of(leaving_box(start: 1.25, hold: 1.6))
+    rest = frames_of(leaving_box(start: 0.0, hold: 0.5, preroll: 1.25))
     expect rest.size == 4 and rest == whole[10..]
   })
 }
