@@ -1,20 +1,31 @@
 import vectors
 import ./cue { Cue }
+import ./drafts { Draft, Shape }
 import ./layout
 import ./outline
 import ./pipe { Pipe, Waypoint }
 import ./units { FrameRate }
 
-// A small, coarse story. Neither shape is above the source, or overlaps the other.
-const small_file = `
-  {"width": 24, "height": 24, "grid": 24, "source": {"x": 6, "y": 22}, "shapes": [
-    {"name": "square", "outline": "M12 9h8v8h-8z", "allowance": 4},
-    {"name": "bar", "outline": "M3 2h16v4H3z", "allowance": 4}
-  ]}
-  `
+const one_part = "M12 9h8v8h-8z"
+const two_parts = "{one_part} M1 1h3v3H1z"
+
+// Neither shape is above the source, or overlaps the other.
+const square = Shape { name: "square", outline: one_part, allowance: 4.0 }
+const bar = Shape { name: "bar", outline: "M3 2h16v4H3z", allowance: 4.0 }
+
+// A small, coarse story.
+fn small_story(shapes: [Shape] = [square, bar], fps: FrameRate = 24) -> Story {
+  source = drafts.resting(6.0, 22.0)
+  story.parse(Draft { width: 24, height: 24, grid: 24, fps, source, shapes }.text())
+}
 
 fn small_stage(seed: u16 = 0, fps: FrameRate = 24) -> Stage {
-  Stage.new(Story { ..story.parse(small_file), seed, fps })
+  Stage.new(Story { ..small_story(), seed, fps })
+}
+
+// The same, with another outline in place of the square's.
+fn stage_for(path: Str) -> Stage {
+  Stage.new(small_story([Shape { ..square, outline: path }, bar]))
 }
 
 fn resting_at(place: outline.Point) -> Pipe { Pipe { waypoints: [Waypoint { time: 0.0, place }] } }
@@ -60,7 +71,7 @@ test "a second of frames is a second of smoke, at any frame rate" {
 }
 
 test "a short allowance hurries the steering of its own shape, and no other's" {
-  tale = story.parse(small_file.replace(`H3z", "allowance": 4`, `H3z", "allowance": 9`))
+  tale = small_story([square, Shape { ..bar, allowance: 9.0 }])
   var stage = Stage.new(tale)
   _ = stage.play(0, :forming, 6)
   expect stage.guide.focus.is_near(0.25 / (0.7 * 4.0), 0.0001)
@@ -96,9 +107,6 @@ test "a shape has no smoke until some has had time to come from the source" {
   }
 }
 
-const one_part = "M12 9h8v8h-8z"
-const two_parts = "M12 9h8v8h-8z M1 1h3v3H1z"
-
 // Two seconds of steps, which take a hurried guide to its full focus and let it go again, and then
 // a short wait.
 fn hurried_phases() -> List<Phase> {
@@ -109,12 +117,8 @@ fn hurried_phases() -> List<Phase> {
 }
 
 fn hurried_story(first_outline: Str) -> Story {
-  story.parse(
-    small_file
-      .replace(one_part, first_outline)
-      .replace(`"allowance": 4`, `"allowance": 1`)
-      .replace(`"grid"`, `"fps": 72, "grid"`)
-  )
+  first = Shape { ..square, outline: first_outline, allowance: 1.0 }
+  small_story([first, Shape { ..bar, allowance: 1.0 }], fps: 72)
 }
 
 test "with the pipe out of the room, no smoke is ever made or painted" {
@@ -210,15 +214,14 @@ test "odd pictures, sources and shapes leave the smoke finite" (
 
 test "a shape whose parts are far apart fills them all" {
   set_time_limit(120s)
-  var stage =
-    Stage.new(story.parse(small_file.replace("M12 9h8v8h-8z", "M1 12h6v6H1z M17 3h6v6h-6z")))
+  var stage = stage_for("M1 12h6v6H1z M17 3h6v6h-6z")
   expect stage.play(0, :forming, 216) >= 65
 }
 
 test "a hold keeps its likeness, however soon after the last shape it begins" {
   set_time_limit(120s)
-  next_outline = each("M12 9h8v8h-8z", "M11 9h8v8h-8z", "M12 9h8v6h-8z")
-  var settled = Stage.new(story.parse(small_file.replace("M3 2h16v4H3z", next_outline)))
+  next_outline = each(one_part, "M11 9h8v8h-8z", "M12 9h8v6h-8z")
+  var settled = Stage.new(small_story([square, Shape { ..bar, outline: next_outline }]))
   _ = settled.play(0, :forming, 108)
   for (release, forming) in [(0, 1), (0, 6), (3, 1), (8, 1)] {
     var stage = copy settled
@@ -284,16 +287,14 @@ test "the likeness is the lowest of the overlap and each large part's fullness" 
 test "a small part gets its smoke and keeps it, wherever it is" {
   set_time_limit(120s)
   corner = each("0 0", "10 1", "21 0", "20 10", "21 21")
-  var stage =
-    Stage.new(story.parse(small_file.replace("M12 9h8v8h-8z", "M1 10h9v9H1z M{corner}h3v3h-3z")))
+  var stage = stage_for("M1 10h9v9H1z M{corner}h3v3h-3z")
   _ = stage.play(0, :forming, 216)
   for _ in 0..24 { expect stage.play(0, :holding, 1) >= 60 }
 }
 
 test "a halo around a small part clears within a second of its hold, and the part stays" {
   set_time_limit(120s)
-  var stage =
-    Stage.new(story.parse(small_file.replace("M12 9h8v8h-8z", "M1 12h10v10H1z M17 3h4v4h-4z")))
+  var stage = stage_for("M1 12h10v10H1z M17 3h4v4h-4z")
   _ = stage.play(0, :forming, 216)
 
   // The small part's middle is at (22.5, 8.5) on the grid.
@@ -328,7 +329,7 @@ test "a shape forms after a wait just as it would after a release" {
 // The small story, with a pipe that goes through these places. Each is a time, an x and a y.
 fn moving_stage(places: [(F64, F64, F64)], fps: FrameRate) -> Stage {
   waypoints = places.map(((time, x, y)) => Waypoint { time, place: vectors.vec2(x, y) })
-  Stage.new(Story { ..story.parse(small_file), fps, source: Pipe { waypoints } })
+  Stage.new(Story { ..small_story(), fps, source: Pipe { waypoints } })
 }
 
 fn Stage.make_frame(edit self, number: Size, phase: Phase = :waiting) {
