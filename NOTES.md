@@ -16,7 +16,6 @@
 
 ### Timing
 - A likeness that equals the threshold passes. One such frame is enough, even if the smoke is only moving through the shape. It's the last of the forming, and the hold starts with the next.
-- A shape that first passes during its hold is "formed late". Its release doesn't count toward its `best`.
 - Only the first shape is ever in the pre-roll, so a pre-roll that's longer than its allowance makes no more room for later shapes, or for a shorter `length`. An `at` of 0 only fits that shape, and only if the pre-roll covers its whole allowance.
 
 ### The smoke

@@ -1,5 +1,5 @@
 #!/bin/sh
-# Makes the README's shot at its real size. Both shapes form, and are plain to see from their
+# Makes examples/shot.json at its real size. Both shapes form, and are plain to see from their
 # moments through their holds.
 set -eu
 . "$(dirname "$0")/helpers.sh"
