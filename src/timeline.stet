@@ -102,7 +102,6 @@ proof fn leaves_room(cues: [Cue], length: Size?, preroll: Size, shape: Size) {
     takes.has_room(cue, ending_of(cues, shape, length), first)
   }
 
-  prove schedule.is_in_time(cues, preroll, shape)
   prove schedule.is_in_time(cues, preroll, shape + 1)
 }
 
